@@ -1,0 +1,74 @@
+// These tests run the real main on a simulated network and clock.
+import tasks
+import server/scenarios { checkpoint, close, send_sigterm, write_bytes }
+
+fn with_server(scenario: fn()) {
+  scenarios.run(main, settings: ["--listen", "127.0.0.1:8090"], scenario)
+}
+
+// Sends text on the named connection, which stays open, and returns what arrives within a second.
+fn send(connection: Str, text: Str) -> Text {
+  write_bytes(connection, text, 1s).bytes().utf8_lossy()
+}
+
+test "every connection's pairs add to one count" with scenarios {
+  with_server(() => {
+    expect send("a", "ADD 0.2 0\nADD 0.9 1 -3 0 1e-7 0\r\n") == "OK 1\nOK 4\n"
+    expect send("b", "ADD 0.2 1\n") == "OK 5\n"
+  })
+}
+
+test "an upload with a mistake is refused whole, and the connection goes on" with scenarios {
+  with_server(() => {
+    expect send("a", "ADD\nADD 0.1 1 0.2\n") == "ERR bad_arguments\nERR bad_arguments\n"
+    expect send("a", "ADD 0.1 1 nan 0\n") == "ERR bad_score\n"
+    expect send("a", "ADD 0.1 1 0.2 2\nADD 0.1 0.5\n") == "ERR bad_outcome\nERR bad_outcome\n"
+    expect send("a", "ADD 0.1 1\n") == "OK 1\n"
+  })
+}
+
+test "a line that isn't a command closes the connection" with scenarios {
+  with_server(() => {
+    reply = write_bytes("a", "{each("HELLO", "add 1 1", "")}\nADD 0.1 1\n", 1s)
+    expect reply.bytes() == "ERR unknown_command\n"
+    expect reply.is_closed()
+    expect send("b", "ADD 0.1 1\n") == "OK 1\n"
+  })
+}
+
+test "a line may have 65,536 bytes, and no more" with scenarios {
+  with_server(() => {
+    longest = "ADD 1 1".pad_end(65_536)
+    expect send("a", "{longest}\n") == "OK 1\n"
+
+    reply = write_bytes("a", "{longest} \n", 1s)
+    expect reply.bytes() == "ERR too_long\n"
+    expect reply.is_closed()
+  })
+}
+
+test "a line that's cut off counts for nothing" with scenarios {
+  with_server(() => {
+    expect send("a", "ADD 0.1 1 0.2 1") == ""
+    close("a")
+    expect send("b", "ADD 0.1 1\n") == "OK 1\n"
+  })
+}
+
+test "clients that upload at once each get a different count" with scenarios {
+  with_server(() => {
+    replies = simulate(only: [], () => tasks.map_index(3, i => send("client-{i}", "ADD {i} 1\n")))
+    expect replies.sorted() == ["OK 1\n", "OK 2\n", "OK 3\n"]
+  })
+}
+
+test "a shutdown doesn't wait for an idle client" with scenarios {
+  with_server(() => {
+    expect send("a", "ADD 0.1 1\n") == "OK 1\n"
+    since = checkpoint()
+    send_sigterm()
+    expect since.exit_codes() == [0]
+    elapsed_ms = checkpoint().at - since.at
+    expect elapsed_ms < 1000
+  })
+}

@@ -7,7 +7,7 @@ import net
 import tasks
 import server/listener
 import server/mailbox
-import ./owner { Uploads }
+import ./owner { Board, Published, Uploads }
 import ./talk
 
 data Options is cli.Cli {
@@ -17,7 +17,7 @@ data Options is cli.Cli {
 // The exit code is 2 for a bad option, and 1 for any other failure.
 fn main() {
   Options { listen: address } = cli.read<Options>("calibrate")
-  with Uploads = mailbox.new() {
+  with Uploads = mailbox.new(), Published = Board {} {
     has_listened = listener.serve(
       address.host,
       address.port,

@@ -18,11 +18,35 @@ test "every connection's pairs add to one count" with scenarios {
   })
 }
 
+test "a pair that breaks the order merges its neighbors, and later pairs can part them"
+    with scenarios {
+  with_server(() => {
+    expect send("analyst", "BLOCKS\n") == "OK 0 0\n"
+
+    _ = send("a", "ADD -2.5 0 0.2 1 0.9 1\n")
+    expect send("analyst", "BLOCKS\n").lines()
+      == ["OK 3 2", "-2.5 -2.5 1 0 0.000000000", "0.2 0.9 2 2 1.000000000"]
+
+    _ = send("a", "ADD 0.95 0\n")
+    expect send("analyst", "BLOCKS\n").lines()
+      == ["OK 4 2", "-2.5 -2.5 1 0 0.000000000", "0.2 0.95 3 2 0.666666667"]
+
+    _ = send("a", "ADD 0.2 0 0.2 0\n")
+    expect send("analyst", "BLOCKS\n").lines() == [
+      "OK 6 3",
+      "-2.5 -2.5 1 0 0.000000000",
+      "0.2 0.2 3 1 0.333333333",
+      "0.9 0.95 2 1 0.500000000",
+    ]
+  })
+}
+
 test "an upload with a mistake is refused whole, and the connection goes on" with scenarios {
   with_server(() => {
     expect send("a", "ADD\nADD 0.1 1 0.2\n") == "ERR bad_arguments\nERR bad_arguments\n"
     expect send("a", "ADD 0.1 1 nan 0\n") == "ERR bad_score\n"
     expect send("a", "ADD 0.1 1 0.2 2\nADD 0.1 0.5\n") == "ERR bad_outcome\nERR bad_outcome\n"
+    expect send("a", "BLOCKS all\nBLOCKS\n") == "ERR bad_arguments\nOK 0 0\n"
     expect send("a", "ADD 0.1 1\n") == "OK 1\n"
   })
 }

@@ -1,7 +1,8 @@
-// The protocol's requests, as text. README.md describes them.
+// The protocol's requests and replies, as text. README.md describes them.
+import ./blocks { Block }
 import ./pairs { Outcome, Pair, Score }
 
-pub type Request = add(List<Pair>)
+pub type Request = add(List<Pair>) | blocks
 
 // The client is sent `ERR` and the case's name.
 pub type Refusal = unknown_command | bad_arguments | bad_score | bad_outcome | full
@@ -10,6 +11,8 @@ pub fn parse_request(line: [u8]) -> Request fails Refusal {
   words = (line.utf8() else fail Refusal.unknown_command).words().list()
   match words {
     ["ADD", ..] => :add(parse_pairs(words[1..]))
+    ["BLOCKS"] => :blocks
+    ["BLOCKS", ..] => fail Refusal.bad_arguments
     else => fail Refusal.unknown_command
   }
 }
@@ -29,6 +32,11 @@ fn parse_outcome(word: Str) -> Outcome fails Refusal {
     "1" => 1
     else => fail Refusal.bad_outcome
   }
+}
+
+pub fn block_line(block: Block) -> Text {
+  scores = "{pairs.score_text(block.low)} {pairs.score_text(block.high)}"
+  "{scores} {block.weight} {block.positives} {block.mean()}\n"
 }
 
 pub fn refusal_line(refusal: Refusal) -> Text { "ERR {refusal.name}\n" }

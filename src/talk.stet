@@ -3,11 +3,12 @@ import net
 import tasks
 import server/listener
 import server/mailbox
-import ./owner { Uploads }
+import ./owner { Published, Uploads }
 import ./pairs { Pair }
 import ./protocol
 
 const max_line_size = 65_536
+const blocks_per_send = 500
 
 pub const options: listener.Options = listener.Options {
   shutdown_timeout: 4s,
@@ -30,6 +31,7 @@ pub fn handle_connection(edit connection: listener.Connection) {
 
     match take request {
       :add(pairs) => connection.send(upload(pairs))
+      :blocks => send_blocks(edit connection)
     }
   }
 }
@@ -40,6 +42,15 @@ fn upload(take pairs: List<Pair>) -> Text {
   match receipt {
     :accepted(total) => "OK {total}\n"
     :full => protocol.refusal_line(:full)
+  }
+}
+
+// The listing is sent in parts, and all come from one snapshot however slowly the client reads.
+fn send_blocks(edit connection: listener.Connection) {
+  snapshot = Published.latest()
+  connection.send("OK {snapshot.accepted} {snapshot.blocks.size}\n")
+  for some_blocks in snapshot.blocks.chunks(blocks_per_send) {
+    connection.send(some_blocks.map(protocol.block_line).join(""))
   }
 }
 

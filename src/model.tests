@@ -1,0 +1,27 @@
+// A slow isotonic fit for tests to compare with. It merges nothing, and shares no code with the
+// server. From the lowest score left, it takes the longest run of scores that has the least mean,
+// which traces the greatest convex minorant of the running totals.
+import ./blocks { Block }
+import ./pairs { Pair }
+
+pub fn fit_of(all: [Pair]) -> List<Block> {
+  sorted = all.sorted_by(pair => pair.score)
+  var fit = List<Block>(), start = 0
+  while start < sorted.size {
+    var best_weight = 0, best_positives = 0, positives = 0
+    for at in start..sorted.size {
+      weight = at - start + 1
+      positives += sorted[at].outcome
+      if sorted.get(at + 1)?.score == sorted[at].score { continue }
+      if positives * best_weight <= best_positives * weight {
+        (best_weight, best_positives) = (weight, positives)
+      }
+    }
+
+    (low, high) = (sorted[start].score, sorted[start + best_weight - 1].score)
+    fit.push(Block { low, high, weight: best_weight, positives: best_positives })
+    start += best_weight
+  }
+
+  fit
+}

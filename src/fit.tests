@@ -20,3 +20,16 @@ test "the fit is the model's after each pair" (stream: List<Pair>) {
 test "the fit is the model's when scores tie" (stream: List<(FewScores, Outcome)>) {
   expect_to_follow_model(stream.map(((score, outcome)) => Pair { score, outcome }))
 }
+
+test "answers are the model's, at, between and beyond the blocks" (
+  stream: List<(FewScores, Outcome)>,
+) {
+  var fit = Fit()
+  all = stream.map(((score, outcome)) => Pair { score: 2 * score, outcome })
+  for pair in all { fit.add(pair) }
+
+  for score in -9..=9 {
+    answer = fit.snapshot().calibrate(score).map(probability => "{probability}")
+    expect answer == if all.is_empty() { none } else { model.answer(model.fit_of(all), score) }
+  }
+}

@@ -41,6 +41,22 @@ test "a pair that breaks the order merges its neighbors, and later pairs can par
   })
 }
 
+test "a score gets its block's mean, or that of the nearest block below" with scenarios {
+  with_server(() => {
+    _ = send("a", "ADD 1 1 2 0 2 0 3 0 5 1 6 1 7 0\n")
+    expect send("b", "QUERY 1 2.5 3\n") == "OK 7 0.250000000 0.250000000 0.250000000\n"
+    expect send("b", "QUERY 5 4.999\n") == "OK 7 0.666666667 0.250000000\n"
+    expect send("b", "QUERY -1e308 1e308\n") == "OK 7 0.250000000 0.666666667\n"
+  })
+}
+
+test "a query is refused until there's a pair to answer from" with scenarios {
+  with_server(() => {
+    expect send("a", "QUERY 0.5\nADD 0.1 1\nQUERY 0.5\n") == "ERR no_data\nOK 1\nOK 1 1.000000000\n"
+    expect send("a", "QUERY\nQUERY 0.5 inf\n") == "ERR bad_arguments\nERR bad_score\n"
+  })
+}
+
 test "an upload with a mistake is refused whole, and the connection goes on" with scenarios {
   with_server(() => {
     expect send("a", "ADD\nADD 0.1 1 0.2\n") == "ERR bad_arguments\nERR bad_arguments\n"

@@ -25,3 +25,10 @@ pub fn fit_of(all: [Pair]) -> List<Block> {
 
   fit
 }
+
+// The calibrated answer for `score`, as a reply has it.
+pub fn answer(fit: [Block], score: Int) -> Text {
+  block = fit.last_where(each_block => each_block.low <= score) else fit[0]
+  billionths = (2_000_000_000 * block.positives + block.weight) / (2 * block.weight)
+  "{billionths / 1_000_000_000}.{(billionths % 1_000_000_000).zero_pad(9)}"
+}

@@ -1,16 +1,19 @@
 // The protocol's requests and replies, as text. README.md describes them.
 import ./blocks { Block }
 import ./pairs { Outcome, Pair, Score }
+import ./snapshot { Snapshot }
 
-pub type Request = add(List<Pair>) | blocks
+pub type Request = add(List<Pair>) | query(List<Score>) | blocks
 
 // The client is sent `ERR` and the case's name.
-pub type Refusal = unknown_command | bad_arguments | bad_score | bad_outcome | full
+pub type Refusal = unknown_command | bad_arguments | bad_score | bad_outcome | no_data | full
 
 pub fn parse_request(line: [u8]) -> Request fails Refusal {
   words = (line.utf8() else fail Refusal.unknown_command).words().list()
   match words {
     ["ADD", ..] => :add(parse_pairs(words[1..]))
+    ["QUERY"] => fail Refusal.bad_arguments
+    ["QUERY", ..] => :query(words[1..].map(parse_score))
     ["BLOCKS"] => :blocks
     ["BLOCKS", ..] => fail Refusal.bad_arguments
     else => fail Refusal.unknown_command
@@ -32,6 +35,16 @@ fn parse_outcome(word: Str) -> Outcome fails Refusal {
     "1" => 1
     else => fail Refusal.bad_outcome
   }
+}
+
+pub fn query_reply(snapshot: Snapshot, scores: [Score]) -> Text {
+  var reply = "OK {snapshot.accepted}"
+  for score in scores {
+    probability = snapshot.calibrate(score) else return refusal_line(:no_data)
+    reply.add(" {probability}")
+  }
+
+  reply + "\n"
 }
 
 pub fn block_line(block: Block) -> Text {

@@ -14,7 +14,7 @@ pub const options: listener.Options = listener.Options {
   shutdown_timeout: 4s,
   limits: tasks.Limits { cpu: :per_slice(10s), memory: 8 << 20 },
   files_per_connection: 0,
-  memory_per_connection: 4 * max_line_size,
+  memory_per_connection: 1 << 20,  // the longest QUERY, with its scores and its reply
 }
 
 pub fn handle_connection(edit connection: listener.Connection) {
@@ -31,6 +31,7 @@ pub fn handle_connection(edit connection: listener.Connection) {
 
     match take request {
       :add(pairs) => connection.send(upload(pairs))
+      :query(scores) => connection.send(protocol.query_reply(Published.latest().value, scores))
       :blocks => send_blocks(edit connection)
     }
   }

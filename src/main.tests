@@ -1,6 +1,10 @@
 // These tests run the real main on a simulated network and clock.
+import concurrency_check { Call, Timing }
+import sim
 import tasks
 import server/scenarios { checkpoint, close, send_sigterm, write_bytes }
+import ./model
+import ./pairs { Pair }
 
 fn with_server(scenario: fn()) {
   scenarios.run(main, settings: ["--listen", "127.0.0.1:8090"], scenario)
@@ -99,6 +103,69 @@ test "clients that upload at once each get a different count" with scenarios {
   with_server(() => {
     replies = simulate(only: [], () => tasks.map_index(3, i => send("client-{i}", "ADD {i} 1\n")))
     expect replies.sorted() == ["OK 1\n", "OK 2\n", "OK 3\n"]
+  })
+}
+
+// In these tests, a Pair's score is the whole number that's sent.
+type Step = add(List<Pair>) | query(List<Int>) | blocks
+
+fn any_step() -> Step {
+  size = 1 + Sim.below(3)
+  match Sim.below(4) {
+    0 => :blocks
+    1 => :query(List.filled_by(size, _ => Sim.below(8) - 1))
+    else => :add(List.filled_by(size, _ => Pair { score: Sim.below(6), outcome: Sim.below(2) }))
+  }
+}
+
+fn request_line(step: Step) -> Text {
+  match step {
+    :add(all) => "ADD {all.map(pair => "{pair.score} {pair.outcome}").join(" ")}\n"
+    :query(scores) => "QUERY {scores.map(score => "{score}").join(" ")}\n"
+    :blocks => "BLOCKS\n"
+  }
+}
+
+// What a server that took one request at a time would reply.
+fn model_reply(edit accepted: List<Pair>, step: Step) -> Text {
+  fit = model.fit_of(accepted)
+  match step {
+    :add(all) => {
+      accepted.extend(all)
+      "OK {accepted.size}\n"
+    }
+    :query(_) if accepted.is_empty() => "ERR no_data\n"
+    :query(scores) =>
+      "OK {accepted.size} {scores.map(score => model.answer(fit, score)).join(" ")}\n"
+    :blocks => {
+      var reply = "OK {accepted.size} {fit.size}\n"
+      for block in fit {
+        mean = model.answer(fit, block.low)
+        reply.add("{block.low} {block.high} {block.weight} {block.positives} {mean}\n")
+      }
+
+      reply
+    }
+  }
+}
+
+fn run_client(name: Str) -> List<Call<Step, Text>> {
+  pace = Timing { gaps: [0s, 0s, 1ms, 150ms] }
+  List.filled_by(4, _ => {
+    concurrency_check.call(any_step(), pace, step => send(name, request_line(step)))
+  })
+}
+
+test "replies during concurrent uploads fit one order of the requests" with scenarios {
+  with_server(() => {
+    simulate(only: [], () => {
+      calls = concurrency_check.merge(tasks.map_index(3, i => run_client("client-{i}")))
+      violation = concurrency_check.find_violation(List<Pair>(), calls, (accepted, call) => {
+        call.result == model_reply(edit accepted, call.request)
+      })
+
+      expect violation is none
+    })
   })
 }
 

@@ -1,6 +1,6 @@
 // What clients upload: raw scores, each with its outcome.
 
-const max_score = 0x7FEF_FFFF_FFFF_FFFF  // the bits of the largest finite F64
+pub const max_score = 0x7FEF_FFFF_FFFF_FFFF  // the bits of the largest finite F64
 
 // A raw score is a finite F64. It's kept as its position among all of those, counted from zero, so
 // scores compare as integers, there's no NaN, and -0 is the same score as 0.

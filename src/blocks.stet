@@ -46,3 +46,15 @@ fn push_pooled(edit pooled: List<Block>, block: Block) {
 pub fn extend_pooled(edit pooled: List<Block>, more: [Block]) {
   for block in more { push_pooled(edit pooled, block) }
 }
+
+// Does what `extend_pooled` does, for blocks that are pooled among themselves already. Merging can
+// only happen where the two lists meet, so the rest is just copied.
+pub fn join_pooled(edit pooled: List<Block>, more: [Block]) {
+  var at = 0
+  while at < more.size and pooled.last() is some(last) and not last.has_lower_mean(more[at]) {
+    push_pooled(edit pooled, more[at])
+    at += 1
+  }
+
+  pooled.extend(more[at..])
+}

@@ -72,7 +72,7 @@ fn Node.refresh(edit self) {
       below.refresh()
       above.refresh()
       @pooled.extend(below.pooled)
-      blocks.extend_pooled(edit @pooled, above.pooled)
+      blocks.join_pooled(edit @pooled, above.pooled)
     }
   }
 

@@ -10,9 +10,13 @@ import ./snapshot { Snapshot }
 
 const max_leaf_size = 64
 
-pub type Fit { pub readonly accepted: Int = 0, root: Node = new_leaf([]) }
+pub type Fit {
+  pub readonly accepted: Int = 0,
+  root: Node = Node { content: :leaf([]), is_stale: false },
+}
 
-// `pooled` is out of date while `is_stale`, so that the pairs of an upload share one pooling.
+// `pooled` is out of date while `is_stale`, so that pairs that are added together share one
+// pooling.
 type Node { content: Content, pooled: List<Block> = [], is_stale: Bool = true }
 
 // The scores that are less than `pivot` are in `below`, and the rest are in `above`.
@@ -20,15 +24,13 @@ type Content = leaf(points: List<Block>) | branch(pivot: Score, below: Node, abo
 
 pub fn Fit.new() -> Fit { Fit {} }
 
-pub fn Fit.add(edit self, pair: Pair) {
-  @root.add(pair, -max_score, max_score)
-  @accepted += 1
+pub fn Fit.add(edit self, more: [Pair]) {
+  for pair in more { @root.add(pair, -max_score, max_score) }
+  @root.refresh()
+  @accepted += more.size
 }
 
-pub fn Fit.snapshot(edit self) -> Snapshot {
-  @root.refresh()
-  Snapshot { accepted: @accepted, blocks: @root.pooled }
-}
+pub fn Fit.snapshot(self) -> Snapshot { Snapshot { accepted: @accepted, blocks: @root.pooled } }
 
 fn new_leaf(take points: List<Block>) -> Node { Node { content: :leaf(points) } }
 

@@ -7,15 +7,12 @@ type FewScores = Int where -4 <= it <= 4  // so that pairs often tie
 fn expect_to_follow_model(stream: [Pair]) {
   var fit = Fit()
   for at, pair in stream {
-    fit.add(pair)
+    fit.add([pair])
     expect fit.snapshot() == Snapshot { accepted: at + 1, blocks: model.fit_of(stream[..at + 1]) }
   }
 }
 
-test "a new fit has no blocks" {
-  var fit = Fit()
-  expect fit.snapshot() == Snapshot { accepted: 0, blocks: [] }
-}
+expect Fit().snapshot() == Snapshot { accepted: 0, blocks: [] }
 
 test "the fit is the model's after each pair" (stream: List<Pair>) {
   expect_to_follow_model(stream)
@@ -30,7 +27,7 @@ test "answers are the model's, at, between and beyond the blocks" (
 ) {
   var fit = Fit()
   all = stream.map(((score, outcome)) => Pair { score: 2 * score, outcome })
-  for pair in all { fit.add(pair) }
+  fit.add(all)
 
   for score in -9..=9 {
     answer = fit.snapshot().calibrate(score).map(probability => "{probability}")
@@ -60,11 +57,14 @@ test "the fit is the model's over many leaves, and the tree stays shallow" {
     }
 
     pair = Pair { score: first + rank * gap, outcome: if rng.below(400) < rank { 1 } else { 0 } }
-    fit.add(pair)
     stream.push(pair)
-    if rng.below(20) == 0 { expect fit.snapshot().blocks == model.fit_of(stream) }
+    if rng.below(20) == 0 {
+      fit.add(stream[fit.accepted..])
+      expect fit.snapshot().blocks == model.fit_of(stream)
+    }
   }
 
+  fit.add(stream[fit.accepted..])
   expect fit.snapshot() == Snapshot { accepted: 800, blocks: model.fit_of(stream) }
   expect 3 <= fit.root.depth() <= 64
 }

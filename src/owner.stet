@@ -1,12 +1,13 @@
 // The one task that holds the fit. Connections send it their uploads, and it applies them in order
 // of arrival. Questions don't wait for it: they read the last snapshot that it published.
+import tasks
 import server/config
 import server/mailbox
 import ./fit { Fit }
 import ./pairs { Pair }
 import ./snapshot { Snapshot }
 
-const max_uploads_per_snapshot = 8
+const pairs_per_turn = 100  // about a millisecond of work on a large fit
 
 // `accepted` has the number of pairs that the server has accepted, up to the end of this upload.
 pub type Receipt = accepted(Int) | full
@@ -23,17 +24,19 @@ pub fn Board.publish(edit self, take snapshot: Frozen<Snapshot>) { @snapshot = s
 // Serves `Uploads` until it's canceled.
 pub fn run() {
   var fit = Fit()
-  mailbox.serve_batches(Uploads, max_uploads_per_snapshot, uploads => {
-    receipts = uploads.map(upload => accept(edit fit, upload))
-
-    // This comes before the receipts go out, so that a confirmed upload is in every later answer.
-    Published.publish(Frozen.of(fit.snapshot()))
-    receipts
-  })
+  mailbox.serve(Uploads, upload => accept(edit fit, upload))
 }
 
 fn accept(edit fit: Fit, upload: [Pair]) -> Receipt {
   if not config.has_memory_for_growth() { return :full }
-  for pair in upload { fit.add(pair) }
+  for some_pairs in upload.chunks(pairs_per_turn) {
+    fit.add(some_pairs)
+
+    // Questions get their turn here. An upload that has begun is finished even after a cancel.
+    _ = tasks.yield_now()
+  }
+
+  // This comes before the receipt goes out, so that a confirmed upload is in every later answer.
+  Published.publish(Frozen.of(fit.snapshot()))
   :accepted(fit.accepted)
 }

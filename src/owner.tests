@@ -1,6 +1,5 @@
 import concurrency_check { Call, Timing }
 import sim
-import tasks
 import ./model
 
 with Uploads = mailbox.new(), Published = Board {}
@@ -65,4 +64,16 @@ test "receipts and snapshots fit one order of the calls, though some callers giv
   simulate(() => {
     expect concurrency_check.find_violation(List<Pair>(), run_callers(), fits) is none
   })
+}
+
+test "an upload that takes several turns is published whole" {
+  size = 2 * pairs_per_turn + 1
+  upload = List.filled_by(size, i => Pair { score: i, outcome: i % 2 })
+  always(
+    () => Published.latest().accepted % size == 0,
+    () => {
+      _ = tasks.cancel_when(() => tasks.map_index(2, _ => take_step(:upload(upload))), run)
+    },
+  )
+  expect Published.latest().blocks == model.fit_of(upload + upload)
 }

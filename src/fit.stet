@@ -4,7 +4,8 @@
 // The points are in a tree, and each node remembers the blocks that its own points pool into.
 // Pooling the blocks of two halves gives the same result as pooling all their points, so after a
 // new pair, only the nodes on its path have to be pooled again.
-import ./blocks { Block }
+import ./blocks { Block, tallies }
+import ./isotonic { fit_of }
 import ./pairs { Pair, Score, max_score }
 import ./snapshot { Snapshot }
 
@@ -14,30 +15,126 @@ pub type Fit {
   pub readonly accepted: Int = 0,
   root: Node = Node { content: :leaf([]), is_stale: false },
 }
+  claim not @root.is_stale
+  claim @accepted == total_weight(points_of(@root.content))
+
+// The different scores so far, in order, each with its pairs.
+pub spec fn Fit.points(self) -> [Block] { points_of(@root.content) }
 
 // `pooled` is out of date while `is_stale`, so that pairs that are added together share one
 // pooling.
 type Node { content: Content, pooled: List<Block> = [], is_stale: Bool = true }
+  claim is_sorted(@content)
+  claim @is_stale or tallies(@pooled) == fit_of(tallies(points_of(@content)))
 
 // The scores that are less than `pivot` are in `below`, and the rest are in `above`.
 type Content = leaf(points: List<Block>) | branch(pivot: Score, below: Node, above: Node)
 
-pub fn Fit.new() -> Fit { Fit {} }
+spec fn points_of(content: Content) -> [Block] {
+  match content {
+    :leaf(points) => points
+    :branch(_, below, above) => points_of(below.content) + points_of(above.content)
+  }
+}
+
+spec fn are_points(all: [Block]) -> Bool {
+  (every point in all { point.low == point.high })
+    and (every i in 0..all.size {
+      every j in i + 1..all.size { all[i].low < all[j].low }
+    })
+}
+
+spec fn is_sorted(content: Content) -> Bool {
+  are_points(points_of(content))
+    and if content is :branch(pivot, below, above) {
+      (every point in points_of(below.content) { point.low < pivot })
+        and (every point in points_of(above.content) { point.low >= pivot })
+    }
+}
+
+spec fn total_weight(points: [Block]) -> Int { points.sum(point => point.weight) }
+
+spec fn weight_at(points: [Block], score: Int) -> Int {
+  points.sum(point => if point.low == score { point.weight } else { 0 })
+}
+
+spec fn positives_at(points: [Block], score: Int) -> Int {
+  points.sum(point => if point.low == score { point.positives } else { 0 })
+}
+
+// `after` is `before` with `pair` counted at its score, and nothing else changed.
+spec fn has_one_more(after: [Block], before: [Block], pair: Pair) -> Bool {
+  total_weight(after) == total_weight(before) + 1
+    and (every point in after { point.low == pair.score or before.has(point) })
+    and (every score: Score {
+      weight_at(after, score)
+        == weight_at(before, score) + (if score == pair.score { 1 } else { 0 })
+    })
+    and (every score: Score {
+      positives_at(after, score)
+        == positives_at(before, score) + (if score == pair.score { pair.outcome } else { 0 })
+    })
+}
+
+pub fn Fit.new() -> Fit {
+  claim result.points().is_empty()
+
+  Fit {}
+}
 
 pub fn Fit.add(edit self, more: [Pair]) {
-  for pair in more { @root.add(pair, -max_score, max_score) }
+  // Each pair is counted once, at its own score and with its own outcome.
+  claim @accepted == old @accepted + more.size
+  claim every score: Score {
+    weight_at(@points(), score)
+      == weight_at((old self).points(), score) + more.count(pair => pair.score == score)
+  }
+
+  claim every score: Score {
+    positives_at(@points(), score)
+      == positives_at((old self).points(), score)
+        + more.sum(pair => if pair.score == score { pair.outcome } else { 0 })
+  }
+
+  for at, pair in more {
+    invariant total_weight(points_of(@root.content)) == @accepted + at
+    invariant every score: Score {
+      weight_at(points_of(@root.content), score)
+        == weight_at((old self).points(), score) + more[..at].count(added => added.score == score)
+    }
+
+    invariant every score: Score {
+      positives_at(points_of(@root.content), score)
+        == positives_at((old self).points(), score)
+          + more[..at].sum(added => if added.score == score { added.outcome } else { 0 })
+    }
+
+    @root.add(pair, -max_score, max_score)
+  }
+
   @root.refresh()
   @accepted += more.size
 }
 
-pub fn Fit.snapshot(self) -> Snapshot { Snapshot { accepted: @accepted, blocks: @root.pooled } }
+pub fn Fit.snapshot(self) -> Snapshot {
+  claim result.accepted == @accepted
+  claim tallies(result.blocks) == fit_of(tallies(@points()))
 
-fn new_leaf(take points: List<Block>) -> Node { Node { content: :leaf(points) } }
+  Snapshot { accepted: @accepted, blocks: @root.pooled }
+}
+
+fn new_leaf(take points: List<Block>) -> Node {
+  proved require are_points(points)
+
+  Node { content: :leaf(points) }
+}
 
 // `low` and `high` are the ends of the range that this node covers. A full leaf is split in the
 // middle of its range, and not of its points. So the tree needs no rebalancing, and no order of
 // scores can make it deeper than a score has bits.
 fn Node.add(edit self, pair: Pair, low: Score, high: Score) {
+  claim has_one_more(points_of(@content), points_of(old @content), pair)
+
   @is_stale = true
   if @content is :leaf(points) and points.size >= max_leaf_size {
     @content = split(points, (low >> 1) + (high >> 1))
@@ -46,17 +143,24 @@ fn Node.add(edit self, pair: Pair, low: Score, high: Score) {
   match edit @content {
     :leaf(points) => add_to_points(edit points, pair)
     :branch(pivot, below, above) => {
+      // allow(may-not-terminate): each level halves the range, and a small one can't fill a leaf
       if pair.score < pivot { below.add(pair, low, pivot) } else { above.add(pair, pivot, high) }
     }
   }
 }
 
 fn split(points: [Block], pivot: Score) -> Content {
+  proved require are_points(points)
+  claim points_of(result) == points and is_sorted(result)
+
   at = points.partition_point(point => point.low < pivot)
   :branch(pivot, new_leaf(copy points[..at]), new_leaf(copy points[at..]))
 }
 
 fn add_to_points(edit points: List<Block>, pair: Pair) {
+  proved require are_points(points)
+  claim are_points(points) and has_one_more(points, old points, pair)
+
   at = points.partition_point(point => point.low < pair.score)
   if at < points.size and points[at].low == pair.score {
     points[at] = points[at].merged_with(blocks.of_pair(pair))
@@ -66,6 +170,8 @@ fn add_to_points(edit points: List<Block>, pair: Pair) {
 }
 
 fn Node.refresh(edit self) {
+  claim not @is_stale and points_of(@content) == points_of(old @content)
+
   if not @is_stale { return }
   @pooled.clear()
   match edit @content {
@@ -73,6 +179,11 @@ fn Node.refresh(edit self) {
     :branch(_, below, above) => {
       below.refresh()
       above.refresh()
+      spec lower = tallies(points_of(below.content))
+      spec upper = tallies(points_of(above.content))
+      proof isotonic.fit_keeps_rules(upper)
+      proof isotonic.halves_pool_alike(lower, upper)
+      prove tallies(points_of(below.content) + points_of(above.content)) == lower + upper
       @pooled.extend(below.pooled)
       blocks.join_pooled(edit @pooled, above.pooled)
     }

@@ -1,0 +1,45 @@
+// What an isotonic fit is, for claims to refer to. This is the textbook algorithm (pool adjacent
+// violators) in exact arithmetic, and none of it is built into the program.
+part isotonic_proofs
+
+// A block whose numbers have no limit.
+pub spec data Tally { low: Int, high: Int, weight: Int, positives: Int }
+
+pub spec fn is_lower(a: Tally, b: Tally) -> Bool { a.positives * b.weight < b.positives * a.weight }
+
+pub spec fn merged(a: Tally, b: Tally) -> Tally {
+  Tally {
+    low: a.low,
+    high: b.high,
+    weight: a.weight + b.weight,
+    positives: a.positives + b.positives,
+  }
+}
+
+// `next` goes on the end, and takes in each neighbor whose mean isn't lower than its own.
+pub spec fn pushed(fit: [Tally], next: Tally) -> [Tally] {
+  last = fit.last() else return [next]
+  if is_lower(last, next) { fit + [next] } else { pushed(fit[..fit.size - 1], merged(last, next)) }
+}
+
+pub spec fn extended(fit: [Tally], more: [Tally]) -> [Tally] {
+  last = more.last() else return fit
+  pushed(extended(fit, more[..more.size - 1]), last)
+}
+
+pub spec fn fit_of(points: [Tally]) -> [Tally] { extended([], points) }
+
+pub spec fn have_weight(all: [Tally]) -> Bool {
+  every tally in all { tally.weight >= 1 }
+}
+
+pub spec fn means_rise(all: [Tally]) -> Bool {
+  every at in 1..all.size { is_lower(all[at - 1], all[at]) }
+}
+
+pub spec fn scores_rise(all: [Tally]) -> Bool {
+  (every tally in all { tally.low <= tally.high })
+    and (every at in 1..all.size { all[at - 1].high < all[at].low })
+}
+
+pub spec fn total_weight(all: [Tally]) -> Int { all.sum(tally => tally.weight) }

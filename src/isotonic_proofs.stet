@@ -1,0 +1,89 @@
+part of isotonic
+
+proof fn push_keeps_rules(fit: [Tally], next: Tally) {
+  claim pushed(fit, next).size >= 1
+  claim total_weight(pushed(fit, next)) == total_weight(fit) + next.weight
+  claim if have_weight(fit) and next.weight >= 1 { have_weight(pushed(fit, next)) }
+  claim if means_rise(fit) { means_rise(pushed(fit, next)) }
+  claim pushed(fit, next)[pushed(fit, next).size - 1].high == next.high
+  claim if scores_rise(fit + [next]) { scores_rise(pushed(fit, next)) }
+
+  if fit.last() is some(last) { push_keeps_rules(fit[..fit.size - 1], merged(last, next)) }
+}
+
+pub proof fn fit_keeps_rules(points: [Tally]) {
+  claim means_rise(fit_of(points))
+  claim total_weight(fit_of(points)) == total_weight(points)
+  claim if have_weight(points) { have_weight(fit_of(points)) }
+  claim if scores_rise(points) { scores_rise(fit_of(points)) }
+  claim fit_of(points).last()?.high == points.last()?.high
+
+  if points.last() is some(last) {
+    fit_keeps_rules(points[..points.size - 1])
+    push_keeps_rules(fit_of(points[..points.size - 1]), last)
+  }
+}
+
+// Two neighbors that are out of order end up in one block, whatever is before them.
+proof fn violators_merge(fit: [Tally], a: Tally, b: Tally) {
+  require have_weight(fit), a.weight >= 1, b.weight >= 1, not is_lower(a, b)
+  claim pushed(pushed(fit, a), b) == pushed(fit, merged(a, b))
+
+  if fit.last() is some(last) and not is_lower(last, a) {
+    prove not is_lower(merged(last, a), b)
+    prove not is_lower(last, merged(a, b))
+    violators_merge(fit[..fit.size - 1], merged(last, a), b)
+  }
+}
+
+proof fn extend_keeps_weight(fit: [Tally], more: [Tally]) {
+  require have_weight(fit), have_weight(more)
+  claim have_weight(extended(fit, more))
+
+  if more.last() is some(last) {
+    extend_keeps_weight(fit, more[..more.size - 1])
+    push_keeps_rules(extended(fit, more[..more.size - 1]), last)
+  }
+}
+
+proof fn push_before_or_after(fit: [Tally], more: [Tally], next: Tally) {
+  require have_weight(fit), have_weight(more), next.weight >= 1
+  claim extended(fit, pushed(more, next)) == pushed(extended(fit, more), next)
+
+  if more.last() is some(last) and not is_lower(last, next) {
+    rest = more[..more.size - 1]
+    push_before_or_after(fit, rest, merged(last, next))
+    extend_keeps_weight(fit, rest)
+    violators_merge(extended(fit, rest), last, next)
+  }
+}
+
+// This is why the tree works: two halves' blocks pool into what all their points do.
+pub proof fn halves_pool_alike(below: [Tally], above: [Tally]) {
+  require have_weight(below), have_weight(above)
+  claim extended(fit_of(below), fit_of(above)) == fit_of(below + above)
+
+  if above.last() is some(last) {
+    rest = above[..above.size - 1]
+    halves_pool_alike(below, rest)
+    fit_keeps_rules(below)
+    fit_keeps_rules(rest)
+    push_before_or_after(fit_of(below), fit_of(rest), last)
+    prove (below + above)[..below.size + above.size - 1] == below + rest
+  }
+}
+
+// Once a block goes on without a merge, so do the rising blocks after it.
+pub proof fn rest_is_copied(fit: [Tally], more: [Tally], at: Int) {
+  require means_rise(more), 0 <= at <= more.size
+  require if at < more.size and extended(fit, more[..at]).last() is some(last) {
+    is_lower(last, more[at])
+  }
+
+  claim extended(fit, more) == extended(fit, more[..at]) + more[at..]
+
+  if at < more.size {
+    prove more[..more.size - 1][..at] == more[..at]
+    rest_is_copied(fit, more[..more.size - 1], at)
+  }
+}

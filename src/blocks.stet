@@ -19,7 +19,14 @@ pub fn of_pair(pair: Pair) -> Block {
   Block { low: pair.score, high: pair.score, weight: 1, positives: pair.outcome }
 }
 
+// A block's exact mean in billionths, rounded to the nearest, and up from a half.
+pub spec fn billionths(block: Block) -> Int {
+  (2_000_000_000 * block.positives + block.weight) / (2 * block.weight)
+}
+
 pub fn Block.mean(self) -> Probability {
+  claim result.units == billionths(self) and 0 <= result <= 1
+
   Probability.from_ratio(@positives, @weight, :half_up) else panic("a mean is at most 1")
 }
 

@@ -120,7 +120,8 @@ pub fn Fit.snapshot(self) -> Snapshot {
   claim result.accepted == @accepted
   claim tallies(result.blocks) == fit_of(tallies(@points()))
 
-  Snapshot { accepted: @accepted, blocks: @root.pooled }
+  proof isotonic.fit_keeps_rules(tallies(@points()))
+  Snapshot(@accepted, @root.pooled)
 }
 
 fn new_leaf(take points: List<Block>) -> Node {

@@ -8,11 +8,11 @@ fn expect_to_follow_model(stream: [Pair]) {
   var fit = Fit()
   for at, pair in stream {
     fit.add([pair])
-    expect fit.snapshot() == Snapshot { accepted: at + 1, blocks: model.fit_of(stream[..at + 1]) }
+    expect fit.snapshot() == Snapshot(at + 1, model.fit_of(stream[..at + 1]))
   }
 }
 
-expect Fit().snapshot() == Snapshot { accepted: 0, blocks: [] }
+expect Fit().snapshot() == Snapshot(0, [])
 
 test "the fit is the model's after each pair" (stream: List<Pair>) {
   expect_to_follow_model(stream)
@@ -65,6 +65,6 @@ test "the fit is the model's over many leaves, and the tree stays shallow" {
   }
 
   fit.add(stream[fit.accepted..])
-  expect fit.snapshot() == Snapshot { accepted: 800, blocks: model.fit_of(stream) }
+  expect fit.snapshot() == Snapshot(800, model.fit_of(stream))
   expect 3 <= fit.root.depth() <= 64
 }

@@ -15,7 +15,7 @@ pub type Receipt = accepted(Int) | full
 pub shared port Uploads = mailbox.Mailbox<List<Pair>, Receipt>
 pub shared port Published = Board { latest, publish }
 
-pub data Board { snapshot: Frozen<Snapshot> = Frozen.of(Snapshot {}) }
+pub data Board { snapshot: Frozen<Snapshot> = Frozen.of(Snapshot(0, [])) }
 
 pub fn Board.latest(self) -> Frozen<Snapshot> { @snapshot }
 

@@ -55,7 +55,7 @@ fn fits(edit accepted: List<Pair>, call: Call<Step, Seen>) -> Bool {
       call.result == :receipt(:accepted(accepted.size))
     }
     :look => {
-      call.result == :snapshot(Snapshot { accepted: accepted.size, blocks: model.fit_of(accepted) })
+      call.result == :snapshot(Snapshot(accepted.size, model.fit_of(accepted)))
     }
   }
 }

@@ -3,12 +3,83 @@ import ./blocks { Block, Probability }
 import ./pairs { Score }
 
 // The fit of the first `accepted` pairs.
-pub data Snapshot { accepted: Int = 0, blocks: List<Block> = [] }
+pub type Snapshot { pub readonly accepted: Int, pub readonly blocks: List<Block> }
+  claim is_whole(@accepted, @blocks)
+
+// The blocks are in order of score and don't overlap, their means rise, and no pair is missing.
+pub spec fn is_whole(accepted: Int, all: [Block]) -> Bool {
+  all.sum(block => block.weight) == accepted
+    and (every block in all { block.low <= block.high })
+    and every at in 1..all.size {
+      all[at - 1].high < all[at].low
+        and all[at - 1].positives * all[at].weight < all[at].positives * all[at - 1].weight
+    }
+}
+
+pub fn Snapshot.new(accepted: Int, take all: List<Block>) -> Snapshot {
+  proved require is_whole(accepted, all)
+
+  Snapshot { accepted, blocks: all }
+}
 
 // Returns the mean of the last block that starts at or below `score`, or of the first block if they
 // all start above it. Returns none if there are no pairs yet.
 pub fn Snapshot.calibrate(self, score: Score) -> Probability? {
+  claim (result is none) == (@accepted == 0)
+  claim if result is some(probability) { 0 <= probability <= 1 }
+  claim every block in @blocks {
+    if block.low <= score <= block.high { result == block.mean() }
+  }
+
   if @blocks.is_empty() { return none }
+  proof all_rise(self)
   started = @blocks.partition_point(block => block.low <= score)
   @blocks[max(started - 1, 0)].mean()
+}
+
+pub proof fn answers_never_fall(snapshot: Snapshot, lower: Score, higher: Score) {
+  require lower <= higher
+
+  claim if snapshot.calibrate(lower) is some(a) and snapshot.calibrate(higher) is some(b) { a <= b }
+
+  all_rise(snapshot)
+}
+
+// What holds of neighbors holds of any two blocks, and survives rounding.
+proof fn all_rise(snapshot: Snapshot) {
+  claim every i in 0..snapshot.blocks.size {
+    every j in i + 1..snapshot.blocks.size {
+      snapshot.blocks[i].high < snapshot.blocks[j].low
+        and blocks.billionths(snapshot.blocks[i]) <= blocks.billionths(snapshot.blocks[j])
+    }
+  }
+
+  prove every i in 0..snapshot.blocks.size {
+    every j in i + 1..snapshot.blocks.size {
+      snapshot.blocks[i].high < snapshot.blocks[j].low
+        and blocks.billionths(snapshot.blocks[i]) <= blocks.billionths(snapshot.blocks[j])
+    }
+  } by {
+    two_rise(snapshot, i, j)
+  }
+}
+
+proof fn two_rise(snapshot: Snapshot, i: Int, j: Int) {
+  require 0 <= i < j < snapshot.blocks.size
+  decreases j
+  claim snapshot.blocks[i].high < snapshot.blocks[j].low
+  claim blocks.billionths(snapshot.blocks[i]) <= blocks.billionths(snapshot.blocks[j])
+
+  rounding_keeps_order(snapshot.blocks[j - 1], snapshot.blocks[j])
+  if i < j - 1 { two_rise(snapshot, i, j - 1) }
+}
+
+proof fn rounding_keeps_order(a: Block, b: Block) {
+  require a.positives * b.weight <= b.positives * a.weight
+  claim blocks.billionths(a) <= blocks.billionths(b)
+
+  units = blocks.billionths(a)
+  prove (2 * units - 1) * a.weight <= 2_000_000_000 * a.positives
+  prove (2 * units - 1) * a.weight * b.weight <= 2_000_000_000 * b.positives * a.weight
+  prove (2 * units - 1) * b.weight <= 2_000_000_000 * b.positives
 }

@@ -1,30 +1,142 @@
-// Checks the built server on real sockets. PROGRAM is its path, and PORT is a free port.
+// Checks the built server on real sockets, at the largest sizes and with its memory full. PROGRAM
+// is its path, and PORT is a free port.
 import exec
 import net
+import random
 import settings
-import unix
+import tasks
+import server/listener
 
 fn main() {
+  with_server("1G", check_longest_lines)
+  with_server("1G", check_many_clients)
+  with_server("1G", check_long_listing)
+  with_server("48M", check_full_memory)
+}
+
+fn with_server<E>(memory: Literal, check: fn() fails E) {
   program = Env.get("PROGRAM") else panic("PROGRAM isn't set")
-  port = settings.port("PORT") else panic("PORT isn't set")
-  command = exec.any_program(program, ["--listen", "127.0.0.1:{port}"])
-  :started(server) = exec.start(command, exec.Start { output: :pipe, error: :inherit })
-    else panic("the server didn't start")
+  command = exec.any_program(program, ["--listen", "127.0.0.1:{port()}"])
+  limit = exec.EnvVar { name: "STET_MEMORY", value: "{memory}" }
+  start = exec.Start { output: :pipe, error: :inherit, settings: [limit] }
+  :started(server) = exec.start(command, start) else panic("the server didn't start")
   if Exec.stream(server, :output)?.next() is none { panic("the server didn't start") }
 
-  var clients = List<net.Conn>(), totals = List<Int>()
-  for _ in 0..100 { clients.push(net.connect("127.0.0.1", port)) }
-  for client in clients { client.add("ADD 0.5 1\n".bytes) }
-  for client in clients {
-    reply = (client.next() else []).utf8_lossy()
-    totals.push(reply.trim().trim_prefix("OK ").to_int() else panic("no total"))
+  check()
+  if exec.stop(server, :term, 10s) is not :exited(0) { panic("the server didn't stop cleanly") }
+}
+
+fn port() -> net.Port { settings.port("PORT") else panic("PORT isn't set") }
+
+type Client { socket: net.Conn, connection: listener.Connection }
+
+fn Client.new() -> Client {
+  socket = net.connect("127.0.0.1", port())
+  connection = listener.wrap_outgoing(socket.id(), 30s)
+  Client { socket, connection }
+}
+
+fn Client.read_line(edit self) -> Text { @connection.read_line(1 << 20).utf8_lossy() }
+
+fn Client.ask(edit self, request: Str) -> Text {
+  @connection.send("{request}\n")
+  @read_line()
+}
+
+fn Client.expect_reply(edit self, request: Str, expected: Str) {
+  reply = @ask(request)
+  if reply != expected {
+    panic("expected {expected.first_bytes(80)}, got {reply.first_bytes(80)}")
+  }
+}
+
+// Asks for the blocks, checks the rules, and returns how many pairs they hold.
+fn Client.check_blocks(edit self) -> Int {
+  header = @ask("BLOCKS")
+  ["OK", accepted, count] = header.words().list() else panic("bad header {header}")
+  var total = 0, last_mean = -1.0
+  for _ in 0..integer(count) {
+    line = @read_line()
+    [_, _, weight, _, mean] = line.words().list() else panic("bad block {line}")
+    if number(mean) < last_mean { panic("a mean fell") }
+    last_mean = number(mean)
+    total += integer(weight)
   }
 
-  if totals.sorted() != List.filled_by(100, i => i + 1) { panic("wrong totals") }
+  if total != integer(accepted) { panic("the weights sum to {total}, and not {accepted}") }
+  total
+}
 
-  // On Windows, :term is a kill.
-  stopped = exec.stop(server, :term, 10s)
-  if stopped is not :exited(0) and Process.system() is not :windows {
-    panic("the server didn't stop cleanly")
+fn integer(word: Str) -> Int { word.to_int() else panic("{word} isn't an integer") }
+
+fn number(word: Str) -> F64 { word.to_float() else panic("{word} isn't a number") }
+
+// A thousand pairs, in which a score's true probability is its square.
+fn random_upload(edit rng: random.Rng) -> Text {
+  var line = "ADD"
+  for _ in 0..1000 {
+    score = rng.float()
+    line.add(" {score} {if rng.float() < score * score { 1 } else { 0 }}")
+  }
+
+  line
+}
+
+fn check_longest_lines() {
+  var client = Client()
+  client.expect_reply("ADD" + " 1 1".repeat(16_383), "OK 16383")
+  client.expect_reply("QUERY" + " 1".repeat(32_765), "OK 16383" + " 1.000000000".repeat(32_765))
+}
+
+// Fifty clients upload half a million pairs in all, and ask questions in between.
+fn check_many_clients() {
+  _ = tasks.map_index(50, seed => {
+    var client = Client(), rng = random.new(u64(seed))
+    for _ in 0..10 {
+      confirmed = integer(client.ask(random_upload(edit rng)).trim_prefix("OK "))
+      if client.check_blocks() < confirmed { panic("a confirmed upload is missing") }
+    }
+  })
+
+  var client = Client()
+  if client.check_blocks() != 500_000 { panic("pairs were lost or counted twice") }
+  for tenths in 0..=10 {
+    score = F64(tenths) / 10.0
+    answer = number(client.ask("QUERY {score}").trim_prefix("OK 500000 "))
+    if (answer - score * score).abs() > 0.05 { panic("{score} was calibrated as {answer}") }
+  }
+}
+
+// Each fraction as a score with that mean gives the most blocks that so many pairs can have.
+fn check_long_listing() {
+  var client = Client(), accepted = 0, count = 0
+  for weight in 2..=150 {
+    for positives in 1..weight {
+      if positives.gcd(weight) != 1 { continue }
+      score = F64(positives) / F64(weight)
+      pairs = " {score} 1".repeat(positives) + " {score} 0".repeat(weight - positives)
+      accepted += weight
+      count += 1
+      client.expect_reply("ADD{pairs}", "OK {accepted}")
+    }
+  }
+
+  if client.check_blocks() != accepted { panic("pairs were lost or counted twice") }
+  client.expect_reply("BLOCKS", "OK {accepted} {count}")
+}
+
+fn check_full_memory() {
+  var client = Client(), rng = random.new(1), accepted = 0
+  loop {
+    reply = client.ask(random_upload(edit rng))
+    if reply == "ERR full" { break }
+    accepted += 1000
+    if reply != "OK {accepted}" or accepted > 5_000_000 { panic("unexpected reply {reply}") }
+  }
+
+  var analyst = Client()
+  if analyst.check_blocks() != accepted { panic("a refused upload was counted") }
+  if not analyst.ask("QUERY" + " 1".repeat(32_765)).starts_with("OK {accepted} ") {
+    panic("a full server didn't answer")
   }
 }

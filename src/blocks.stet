@@ -65,12 +65,7 @@ fn push_pooled(edit pooled: List<Block>, block: Block) {
 pub fn extend_pooled(edit pooled: List<Block>, more: [Block]) {
   claim tallies(pooled) == extended(tallies(old pooled), tallies(more))
 
-  for at, block in more {
-    invariant tallies(pooled) == extended(tallies(old pooled), tallies(more)[..at])
-
-    prove tallies(more)[..at + 1][..at] == tallies(more)[..at]
-    push_pooled(edit pooled, block)
-  }
+  for block in more { push_pooled(edit pooled, block) }
 }
 
 // Does what `extend_pooled` does, for blocks that are pooled among themselves already. Merging can
@@ -83,7 +78,6 @@ pub fn join_pooled(edit pooled: List<Block>, more: [Block]) {
   while at < more.size and pooled.last() is some(last) and not last.has_lower_mean(more[at]) {
     invariant tallies(pooled) == extended(tallies(old pooled), tallies(more)[..at])
 
-    prove tallies(more)[..at + 1][..at] == tallies(more)[..at]
     push_pooled(edit pooled, more[at])
     at += 1
   }

@@ -96,21 +96,7 @@ pub fn Fit.add(edit self, more: [Pair]) {
         + more.sum(pair => if pair.score == score { pair.outcome } else { 0 })
   }
 
-  for at, pair in more {
-    invariant total_weight(points_of(@root.content)) == @accepted + at
-    invariant every score: Score {
-      weight_at(points_of(@root.content), score)
-        == weight_at((old self).points(), score) + more[..at].count(added => added.score == score)
-    }
-
-    invariant every score: Score {
-      positives_at(points_of(@root.content), score)
-        == positives_at((old self).points(), score)
-          + more[..at].sum(added => if added.score == score { added.outcome } else { 0 })
-    }
-
-    @root.add(pair, -max_score, max_score)
-  }
+  for pair in more { @root.add(pair, -max_score, max_score) }
 
   @root.refresh()
   @accepted += more.size

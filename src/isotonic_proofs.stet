@@ -30,8 +30,8 @@ proof fn violators_merge(fit: [Tally], a: Tally, b: Tally) {
   claim pushed(pushed(fit, a), b) == pushed(fit, merged(a, b))
 
   if fit.last() is some(last) and not is_lower(last, a) {
-    prove not is_lower(merged(last, a), b)
-    prove not is_lower(last, merged(a, b))
+    // A merged mean lies between its parts' means, so all three merge in either order.
+    prove not is_lower(merged(last, a), b) and not is_lower(last, merged(a, b))
     violators_merge(fit[..fit.size - 1], merged(last, a), b)
   }
 }
@@ -66,10 +66,7 @@ pub proof fn halves_pool_alike(below: [Tally], above: [Tally]) {
   if above.last() is some(last) {
     rest = above[..above.size - 1]
     halves_pool_alike(below, rest)
-    fit_keeps_rules(below)
-    fit_keeps_rules(rest)
     push_before_or_after(fit_of(below), fit_of(rest), last)
-    prove (below + above)[..below.size + above.size - 1] == below + rest
   }
 }
 
@@ -82,8 +79,5 @@ pub proof fn rest_is_copied(fit: [Tally], more: [Tally], at: Int) {
 
   claim extended(fit, more) == extended(fit, more[..at]) + more[at..]
 
-  if at < more.size {
-    prove more[..more.size - 1][..at] == more[..at]
-    rest_is_copied(fit, more[..more.size - 1], at)
-  }
+  if at < more.size { rest_is_copied(fit, more[..more.size - 1], at) }
 }

@@ -79,7 +79,5 @@ proof fn rounding_keeps_order(a: Block, b: Block) {
   claim blocks.billionths(a) <= blocks.billionths(b)
 
   units = blocks.billionths(a)
-  prove (2 * units - 1) * a.weight <= 2_000_000_000 * a.positives
   prove (2 * units - 1) * a.weight * b.weight <= 2_000_000_000 * b.positives * a.weight
-  prove (2 * units - 1) * b.weight <= 2_000_000_000 * b.positives
 }

@@ -2,7 +2,7 @@
 import concurrency_check { Call, Timing }
 import sim
 import tasks
-import server/scenarios { checkpoint, close, send_sigterm, write_bytes }
+import server/scenarios { checkpoint, close, send_sigterm, wait, write_bytes, write_bytes_until }
 import ./model
 import ./pairs { Pair }
 
@@ -166,6 +166,18 @@ test "replies during concurrent uploads fit one order of the requests" with scen
 
       expect violation is none
     })
+  })
+}
+
+test "a long reply that's read slowly keeps to one snapshot, and holds nobody up" with scenarios {
+  with_server(() => {
+    _ = send("uploader", "ADD 1 1\n")
+    start = write_bytes_until("slow", "QUERY{" 1".repeat(30_000)}\n", 0s, _ => true).bytes()
+    wait(1s)
+    expect send("uploader", "ADD 1 0\nQUERY 1\n") == "OK 2\nOK 2 0.500000000\n"
+
+    expect start.size < 100_000
+    expect start.utf8_lossy() + send("slow", "") == "OK 1{" 1.000000000".repeat(30_000)}\n"
   })
 }
 

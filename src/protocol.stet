@@ -1,7 +1,6 @@
 // The protocol's requests and replies, as text. README.md describes them.
 import ./blocks { Block }
 import ./pairs { Outcome, Pair, Score }
-import ./snapshot { Snapshot }
 
 pub type Request = add(List<Pair>) | query(List<Score>) | blocks
 
@@ -35,16 +34,6 @@ fn parse_outcome(word: Str) -> Outcome fails Refusal {
     "1" => 1
     else => fail Refusal.bad_outcome
   }
-}
-
-pub fn query_reply(snapshot: Snapshot, scores: [Score]) -> Text {
-  var reply = "OK {snapshot.accepted}"
-  for score in scores {
-    probability = snapshot.calibrate(score) else return refusal_line(:no_data)
-    reply.add(" {probability}")
-  }
-
-  reply + "\n"
 }
 
 pub fn block_line(block: Block) -> Text {

@@ -4,17 +4,17 @@ import tasks
 import server/listener
 import server/mailbox
 import ./owner { Published, Uploads }
-import ./pairs { Pair }
+import ./pairs { Pair, Score }
 import ./protocol
 
 const max_line_size = 65_536
-const blocks_per_send = 500
+const reply_part_size = 16_384
 
 pub const options: listener.Options = listener.Options {
   shutdown_timeout: 4s,
   limits: tasks.Limits { cpu: :per_slice(10s), memory: 8 << 20 },
   files_per_connection: 0,
-  memory_per_connection: 1 << 20,  // the longest QUERY, with its scores and its reply
+  memory_per_connection: 1 << 20,  // the longest QUERY, while it's parsed
 }
 
 pub fn handle_connection(edit connection: listener.Connection) {
@@ -31,7 +31,7 @@ pub fn handle_connection(edit connection: listener.Connection) {
 
     match take request {
       :add(pairs) => connection.send(upload(pairs))
-      :query(scores) => connection.send(protocol.query_reply(Published.latest().value, scores))
+      :query(scores) => send_answers(edit connection, scores)
       :blocks => send_blocks(edit connection)
     }
   }
@@ -46,13 +46,36 @@ fn upload(take pairs: List<Pair>) -> Text {
   }
 }
 
-// The listing is sent in parts, and all come from one snapshot however slowly the client reads.
+fn send_answers(edit connection: listener.Connection, scores: [Score]) {
+  snapshot = Published.latest()
+  var reply = "OK {snapshot.accepted}"
+  for score in scores {
+    probability =
+      snapshot.calibrate(score) else return connection.send(protocol.refusal_line(:no_data))
+    reply.add(" {probability}")
+    send_if_long(edit connection, edit reply)
+  }
+
+  connection.send(reply + "\n")
+}
+
 fn send_blocks(edit connection: listener.Connection) {
   snapshot = Published.latest()
-  connection.send("OK {snapshot.accepted} {snapshot.blocks.size}\n")
-  for some_blocks in snapshot.blocks.chunks(blocks_per_send) {
-    connection.send(some_blocks.map(protocol.block_line).join(""))
+  var reply = "OK {snapshot.accepted} {snapshot.blocks.size}\n"
+  for block in snapshot.blocks {
+    send_if_long(edit connection, edit reply)
+    reply.add(protocol.block_line(block))
   }
+
+  connection.send(reply)
+}
+
+// A long reply goes out in parts, so that a client that reads slowly holds little memory. The fit
+// may change during a send, so a caller has to keep to the snapshot that it began with.
+fn send_if_long(edit connection: listener.Connection, edit reply: Text) {
+  if reply.size < reply_part_size { return }
+  connection.send(reply)
+  reply.clear()
 }
 
 pub fn send_goodbye(socket: net.Conn, reason: listener.EndReason) {

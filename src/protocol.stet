@@ -7,21 +7,29 @@ pub type Request = add(List<Pair>) | query(List<Score>) | blocks
 // The client is sent `ERR` and the case's name.
 pub type Refusal = unknown_command | bad_arguments | bad_score | bad_outcome | no_data | full
 
+// The words are taken one at a time, since a list of them could be eight times the line's size.
 pub fn parse_request(line: [u8]) -> Request fails Refusal {
-  words = (line.utf8() else fail Refusal.unknown_command).words().list()
-  match words {
-    ["ADD", ..] => :add(parse_pairs(words[1..]))
-    ["QUERY"] => fail Refusal.bad_arguments
-    ["QUERY", ..] => :query(words[1..].map(parse_score))
-    ["BLOCKS"] => :blocks
-    ["BLOCKS", ..] => fail Refusal.bad_arguments
+  var words = (line.utf8() else fail Refusal.unknown_command).words()
+  command = words.next() else fail Refusal.unknown_command
+  match command {
+    "ADD" => {
+      var upload = List<Pair>()
+      while words.next() is some(score) {
+        outcome = words.next() else fail Refusal.bad_arguments
+        upload.push(Pair { score: parse_score(score), outcome: parse_outcome(outcome) })
+      }
+
+      if upload.is_empty() { fail Refusal.bad_arguments }
+      :add(upload)
+    }
+    "QUERY" => {
+      scores = (copy words).map(parse_score)
+      if scores.is_empty() { fail Refusal.bad_arguments }
+      :query(scores)
+    }
+    "BLOCKS" => if words.next() is none { :blocks } else { fail Refusal.bad_arguments }
     else => fail Refusal.unknown_command
   }
-}
-
-fn parse_pairs(words: [Str]) -> List<Pair> fails Refusal {
-  if words.is_empty() or words.size % 2 != 0 { fail Refusal.bad_arguments }
-  words.chunks(2).map(two => Pair { score: parse_score(two[0]), outcome: parse_outcome(two[1]) })
 }
 
 fn parse_score(word: Str) -> Score fails Refusal {

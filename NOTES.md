@@ -13,3 +13,11 @@
 4. Within one snapshot, a higher score never gets a lower answer.
 5. Every answer comes from the fit after some prefix of the accepted pairs, and never from a half-finished merge. That prefix has every upload that was confirmed before the question was sent.
 6. The blocks are the isotonic fit of the accepted pairs, in whatever order those came.
+
+## Other rules
+- Neighbors with equal means are one block.
+- A score is read as the nearest 64-bit float, and -0 is the same score as 0. `BLOCKS` prints the shortest text for that float.
+- Commands are in capitals, words are parted by spaces or tabs, and a line ends with LF or CR LF. An empty line, or one that isn't UTF-8, is an unknown command. A line that's cut off counts for nothing.
+- If a connection ends before an `ADD` is answered, its pairs may all be in or all be out. Sending them again may count them twice.
+- A connection that's silent for 60 s, or reads nothing of a reply for that long, is closed. When memory is short, one that needs more may be reset.
+- SIGTERM lets the requests that have arrived finish, for up to 2 s, and then the server exits with 0.

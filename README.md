@@ -1,6 +1,57 @@
 # calibrate
 
-A TCP server that takes a stream of raw scores with their outcomes.
+A TCP server that turns a model's raw scores into probabilities. Clients stream in scores with their outcomes, and it keeps the isotonic fit of them all: blocks of pooled scores whose means rise with the score. Other clients get answers from that fit while the uploads go on.
 
     stet build
     tmp/main --listen 127.0.0.1:7070
+
+Then, in bash:
+
+    $ exec 3<>/dev/tcp/127.0.0.1/7070
+    $ printf 'ADD 0.1 0 0.4 1 0.6 0 0.9 1\nQUERY 0.5 0.95\nBLOCKS\n' >&3
+    $ head -n 6 <&3
+    OK 4
+    OK 4 0.500000000 1.000000000
+    OK 4 3
+    0.1 0.1 1 0 0.000000000
+    0.4 0.6 2 1 0.500000000
+    0.9 0.9 1 1 1.000000000
+
+The pairs are kept only in memory, at about 75 bytes for each different score. There's no sign-in, so listen only where every caller is trusted.
+
+## The protocol
+A request is one line of up to 65,536 bytes. You may send many before you read, but keep reading, since the server waits for a client that doesn't. A score is any finite decimal number, such as `-2.5` or `1e-7`, and an outcome is `0` or `1`.
+
+| Request | Reply |
+|-|-|
+| `ADD score outcome [score outcome …]` | `OK n`, once all of the pairs are in the fit |
+| `QUERY score [score …]` | `OK n` and a probability for each score, all from one snapshot |
+| `BLOCKS` | `OK n k`, and then k lines of `low high weight positives mean` |
+
+`n` is the number of pairs accepted so far, so two replies with the same `n` come from the same fit. A score gets the mean of its block, to nine places. Between two blocks it gets the lower one's, and beyond the ends the nearest one's.
+
+| Error | Meaning | The connection |
+|-|-|-|
+| `ERR bad_arguments`, `ERR bad_score`, `ERR bad_outcome` | The line has a mistake, and none of it was used | stays open |
+| `ERR no_data` | There are no pairs to answer from yet | stays open |
+| `ERR full` | The pairs fill 70% of the memory limit (`STET_MEMORY`, or else the machine's), so these were refused. Questions are still answered | stays open |
+| `ERR unknown_command`, `ERR too_long` | The line isn't a request | is closed |
+| `ERR busy` | There's no room for the connection | is closed |
+
+## What's proved
+These are about the fit (src/fit.stet) and its snapshots (src/snapshot.stet).
+- In every snapshot, the blocks are in order and don't overlap, their exact means rise, and their weights sum to the number of pairs.
+- Each pair that's added is counted once, at its own score. The blocks are exactly what the textbook algorithm (src/isotonic.stet) gives for those counts, in whatever order the pairs came.
+- A snapshot with any pairs has an answer for every score. It's between 0 and 1, and never falls as the score rises. For a score inside a block, it's that block's mean, rounded to nine places.
+
+## What's only tested
+- That replies during concurrent uploads fit one order of the requests, that an upload is seen whole or not at all, and that a confirmed one is in every later answer.
+- Reading requests and writing replies, including that scores keep the order of their numbers.
+- Which block answers for a score that's in none.
+- That the textbook algorithm gives the isotonic fit. The tests compare the blocks with a model that finds them another way.
+- Shutdown, the longest lines, and a server whose memory is full.
+
+Overflow of a count, which would take 2^63 pairs, is checked at run time.
+
+## Speed
+With five million different scores, one core took about 110,000 pairs a second in lines of 1,000, or 45,000 a second in lines of one. A query waited 1 to 2 ms meanwhile, and at worst 10 ms.

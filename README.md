@@ -42,12 +42,11 @@ A request is one line of up to 65,536 bytes. You may send many before you read, 
 These are about the fit (src/fit.stet) and its snapshots (src/snapshot.stet).
 - In every snapshot, the blocks are in order and don't overlap, their exact means rise, and their weights sum to the number of pairs.
 - Each pair that's added is counted once, at its own score. The blocks are exactly what the textbook algorithm (src/isotonic.stet) gives for those counts, in whatever order the pairs came.
-- A snapshot with any pairs has an answer for every score. It's between 0 and 1, and never falls as the score rises. For a score inside a block, it's that block's mean, rounded to nine places.
+- A snapshot with any pairs has an answer for every score. It's between 0 and 1, and never falls as the score rises. For a score inside a block, it's that block's mean, rounded to nine places. Between two blocks it's the lower one's, and beyond the ends the nearest one's.
 
 ## What's only tested
 - That replies during concurrent uploads fit one order of the requests, that an upload is seen whole or not at all, and that a confirmed one is in every later answer.
 - Reading requests and writing replies, including that scores keep the order of their numbers.
-- Which block answers for a score that's in none.
 - That the textbook algorithm gives the isotonic fit. The tests compare the blocks with a model that finds them another way.
 - Shutdown, the longest lines, and a server whose memory is full.
 

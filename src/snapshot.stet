@@ -31,6 +31,14 @@ pub fn Snapshot.calibrate(self, score: Score) -> Probability? {
     if block.low <= score <= block.high { result == block.mean() }
   }
 
+  // Between two blocks it's the lower one's mean, and beyond the ends the nearest one's.
+  claim every at in 1..@blocks.size {
+    if @blocks[at - 1].high < score < @blocks[at].low { result == @blocks[at - 1].mean() }
+  }
+
+  claim if @blocks.first() is some(first) and score < first.low { result == first.mean() }
+  claim if @blocks.last() is some(last) and score > last.high { result == last.mean() }
+
   if @blocks.is_empty() { return none }
   proof all_rise(self)
   started = @blocks.partition_point(block => block.low <= score)

@@ -13,10 +13,13 @@ const max_leaf_size = 64
 
 pub type Fit {
   pub readonly accepted: Int = 0,
+  pub readonly history: ProofOnly<List<Pair>> = proof_only([]),  // every pair so far, in order
   root: Node = Node { content: :leaf([]), is_stale: false },
 }
   claim not @root.is_stale
   claim @accepted == total_weight(points_of(@root.content))
+  claim @accepted == @history.size
+  claim are_counts_of(points_of(@root.content), @history)
 
 // The different scores so far, in order, each with its pairs.
 pub spec fn Fit.points(self) -> [Block] { points_of(@root.content) }
@@ -62,6 +65,17 @@ spec fn positives_at(points: [Block], score: Int) -> Int {
   points.sum(point => if point.low == score { point.positives } else { 0 })
 }
 
+// Each pair is counted once, at its own score and with its own outcome.
+spec fn are_counts_of(points: [Block], all: [Pair]) -> Bool {
+  (every score: Score {
+    weight_at(points, score) == all.count(pair => pair.score == score)
+  })
+    and every score: Score {
+      positives_at(points, score)
+        == all.sum(pair => if pair.score == score { pair.outcome } else { 0 })
+    }
+}
+
 // `after` is `before` with `pair` counted at its score, and nothing else changed.
 spec fn has_one_more(after: [Block], before: [Block], pair: Pair) -> Bool {
   total_weight(after) == total_weight(before) + 1
@@ -77,12 +91,14 @@ spec fn has_one_more(after: [Block], before: [Block], pair: Pair) -> Bool {
 }
 
 pub fn Fit.new() -> Fit {
-  claim result.points().is_empty()
+  claim result.points().is_empty() and result.history.is_empty()
 
   Fit {}
 }
 
 pub fn Fit.add(edit self, more: [Pair]) {
+  claim @history == old @history + more
+
   // Each pair is counted once, at its own score and with its own outcome.
   claim @accepted == old @accepted + more.size
   claim every score: Score {
@@ -96,10 +112,15 @@ pub fn Fit.add(edit self, more: [Pair]) {
         + more.sum(pair => if pair.score == score { pair.outcome } else { 0 })
   }
 
-  for pair in more { @root.add(pair, -max_score, max_score) }
+  for at, pair in more {
+    invariant are_counts_of(points_of(@root.content), @history + more[..at])
+
+    @root.add(pair, -max_score, max_score)
+  }
 
   @root.refresh()
   @accepted += more.size
+  @history = proof_only(@history + more)
 }
 
 pub fn Fit.snapshot(self) -> Snapshot {

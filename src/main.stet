@@ -7,12 +7,17 @@ import net
 import tasks
 import server/listener
 import server/mailbox
+import ./fit
 import ./owner { Board, Published, Uploads }
 import ./talk
 
 data Options is cli.Cli {
   listen: net.Address,  // where clients connect
 }
+
+// Only `accept` changes the fit or publishes it, so its claims cover every upload and snapshot.
+claim never uses fit.Fit.add except [owner.accept]
+claim never uses Published.publish except [owner.accept]
 
 // The exit code is 2 for a bad option, and 1 for any other failure.
 fn main() {

@@ -1,5 +1,6 @@
 // These tests run the real main on a simulated network and clock.
 import concurrency_check { Call, Timing }
+import runtime
 import sim
 import tasks
 import server/scenarios { checkpoint, close, send_sigterm, wait, write_bytes, write_bytes_until }
@@ -68,6 +69,20 @@ test "an upload with a mistake is refused whole, and the connection goes on" wit
     expect send("a", "ADD 0.1 1 0.2 2\nADD 0.1 0.5\n") == "ERR bad_outcome\nERR bad_outcome\n"
     expect send("a", "BLOCKS all\nBLOCKS\n") == "ERR bad_arguments\nOK 0 0\n"
     expect send("a", "ADD 0.1 1\n") == "OK 1\n"
+  })
+}
+
+test "an upload that's refused for memory leaves no trace once there's room again" with scenarios {
+  with_server(() => {
+    expect send("a", "ADD 1 0\n") == "OK 1\n"
+
+    runtime.simulate_memory_shortage(true)
+    expect send("a", "ADD{" 1 1".repeat(each(1, 1000))}\n") == "ERR full\n"
+    expect send("a", "QUERY 1\n") == "OK 1 0.000000000\n"
+
+    runtime.simulate_memory_shortage(false)
+    expect send("a", "ADD 2 1\nBLOCKS\n").lines()
+      == ["OK 2", "OK 2 2", "1 1 1 0 0.000000000", "2 2 1 1 1.000000000"]
   })
 }
 

@@ -28,8 +28,23 @@ pub fn run() {
 }
 
 fn accept(edit fit: Fit, upload: [Pair]) -> Receipt {
+  // An upload is refused only for lack of memory, and then it counts for nothing.
+  claim (result is :full) == (config.has_memory_for_growth returned false)
+  claim if result is :full { identical(fit, old fit) and Published.publish never called }
+
+  // Any other is added whole. Its receipt is only made once that fit is published, and no other is.
+  claim if result is :accepted(total) {
+    fit.history == (old fit).history + upload
+      and total == fit.history.size
+      and Published.publish called
+  }
+
+  claim every Published.publish(snapshot) returned _ { snapshot.value == fit.snapshot() }
+
   if not config.has_memory_for_growth() { return :full }
   for some_pairs in upload.chunks(pairs_per_turn) {
+    invariant fit.history + _rest.remaining().flat_map(chunk => chunk) == (old fit).history + upload
+
     fit.add(some_pairs)
 
     // Questions get their turn here. An upload that has begun is finished even after a cancel.

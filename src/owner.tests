@@ -1,4 +1,5 @@
 import concurrency_check { Call, Timing }
+import runtime
 import sim
 import ./model
 
@@ -76,4 +77,26 @@ test "an upload that takes several turns is published whole" {
     },
   )
   expect Published.latest().blocks == model.fit_of(upload + upload)
+}
+
+test "an upload is all in or all out, at whichever turn memory runs short" {
+  upload = List.filled_by(10 * pairs_per_turn, i => Pair { score: i % 50, outcome: i % 3 / 2 })
+  turns = each(0..12)
+  var fit = Fit(), receipt = Receipt.full
+  if turns == 0 { runtime.simulate_memory_shortage(true) }
+  tasks.all(
+    () => { receipt = accept(edit fit, upload) },
+    () => {
+      for _ in 0..turns { _ = tasks.yield_now() }
+      runtime.simulate_memory_shortage(true)
+    },
+  )
+  expect receipt == if turns == 0 { :full } else { :accepted(upload.size) }
+
+  // Only a later upload shows what the owner kept.
+  runtime.simulate_memory_shortage(false)
+  later = [Pair { score: 7, outcome: 1 }]
+  kept = if turns == 0 { copy later[..] } else { upload + later }
+  expect accept(edit fit, later) == :accepted(kept.size)
+  expect Published.latest().blocks == model.fit_of(kept)
 }

@@ -196,6 +196,38 @@ test "a long reply that's read slowly keeps to one snapshot, and holds nobody up
   })
 }
 
+// Gives each fraction a block with that mean, at a score that takes many digits to print.
+fn upload_many_blocks() {
+  for weight in 2..=36 {
+    var line = "ADD"
+    for positives in 1..weight {
+      if positives.gcd(weight) != 1 { continue }
+      score = F64(positives) / F64(weight) / 7e100
+      line.add(" {score} 1".repeat(positives) + " {score} 0".repeat(weight - positives))
+    }
+
+    expect send("uploader", "{line}\n").starts_with("OK")
+  }
+}
+
+test "listings that are read slowly each keep to one snapshot" with scenarios {
+  with_server(() => {
+    upload_many_blocks()
+    earlier = send("analyst", "BLOCKS\n")
+
+    // The server has to wait partway through one of these.
+    start = write_bytes_until("slow", "BLOCKS\n".repeat(10), 0s, _ => true).bytes()
+    wait(1s)
+    _ = send("uploader", "ADD -1 0 1 0\n")  // This adds a first block, and merges the last few.
+    later = send("analyst", "BLOCKS\n")
+
+    replies = start.utf8_lossy() + send("slow", "")
+    begun = replies.count(earlier)
+    expect 1 <= begun < 10
+    expect replies == earlier.repeat(begun) + later.repeat(10 - begun)
+  })
+}
+
 test "a shutdown doesn't wait for an idle client" with scenarios {
   with_server(() => {
     expect send("a", "ADD 0.1 1\n") == "OK 1\n"

@@ -47,6 +47,8 @@ fn upload(take pairs: List<Pair>) -> Text {
 }
 
 fn send_answers(edit connection: listener.Connection, scores: [Score]) {
+  claim Published.latest.calls.size == 1  // The whole reply comes from one snapshot.
+
   snapshot = Published.latest()
   var reply = "OK {snapshot.accepted}"
   for score in scores {
@@ -60,6 +62,8 @@ fn send_answers(edit connection: listener.Connection, scores: [Score]) {
 }
 
 fn send_blocks(edit connection: listener.Connection) {
+  claim Published.latest.calls.size == 1  // The whole reply comes from one snapshot.
+
   snapshot = Published.latest()
   var reply = "OK {snapshot.accepted} {snapshot.blocks.size}\n"
   for block in snapshot.blocks {

@@ -95,6 +95,28 @@ test "a line that isn't a command closes the connection" with scenarios {
   })
 }
 
+test "a line that isn't UTF-8 is an unknown command, whatever it begins with" with scenarios {
+  with_server(() => {
+    reply = write_bytes("a", concat([each("", "ADD 1 1 ", "QUERY 1"), [0xFF], "\nADD 1 1\n"]), 1s)
+    expect reply.bytes() == "ERR unknown_command\n"
+    expect reply.is_closed()
+    expect send("b", "BLOCKS\n") == "OK 0 0\n"
+  })
+}
+
+test "any run of spaces and tabs parts words" with scenarios {
+  with_server(() => {
+    gap = each("\t", "  ", " \t ")
+    expect send("a", "ADD 1 0 2 1\n QUERY 1 2 \nBLOCKS \r\n".replace(" ", gap)).lines() == [
+      "OK 2",
+      "OK 2 0.000000000 1.000000000",
+      "OK 2 2",
+      "1 1 1 0 0.000000000",
+      "2 2 1 1 1.000000000",
+    ]
+  })
+}
+
 test "a line may have 65,536 bytes, and no more" with scenarios {
   with_server(() => {
     longest = "ADD 1 1".pad_end(65_536)

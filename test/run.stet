@@ -1,4 +1,4 @@
-// Checks the built server on real sockets, at the largest sizes and with its memory full. PROGRAM
+// Checks the built server on real sockets, at the largest sizes and with no room left. PROGRAM
 // is its path, and PORT is a free port.
 import exec
 import net
@@ -12,6 +12,7 @@ fn main() {
   with_server("1G", check_many_clients)
   with_server("1G", check_long_listing)
   with_server("48M", check_full_memory)
+  with_server("48M", check_busy)
 }
 
 fn with_server<E>(memory: Literal, check: fn() fails E) {
@@ -48,6 +49,11 @@ fn Client.expect_reply(edit self, request: Str, expected: Str) {
   if reply != expected {
     panic("expected {expected.first_bytes(80)}, got {reply.first_bytes(80)}")
   }
+}
+
+fn Client.expect_closed(edit self) {
+  line = @read_line() catch :closed { return }
+  panic("expected the connection to close, got {line.first_bytes(80)}")
 }
 
 // Asks for the blocks, checks the rules, and returns how many pairs they hold.
@@ -139,4 +145,33 @@ fn check_full_memory() {
   if not analyst.ask("QUERY" + " 1".repeat(32_765)).starts_with("OK {accepted} ") {
     panic("a full server didn't answer")
   }
+}
+
+// This much memory has room for a few dozen connections.
+fn check_busy() {
+  var clients = List<Client>()
+  loop {
+    var client = Client()
+    reply = client.ask("BLOCKS")
+    if reply == "ERR busy" {
+      client.expect_closed()
+      break
+    }
+
+    if reply != "OK 0 0" or clients.size > 100 { panic("unexpected reply {reply}") }
+    clients.push(client)
+  }
+
+  if clients.size < 10 { panic("there was room for only {clients.size} connections") }
+  for at in 0..clients.size { clients[at].expect_reply("ADD 1 1", "OK {at + 1}") }
+
+  // A client that leaves makes room for another.
+  _ = clients.remove(0)
+  for _ in 0..100 {
+    var client = Client()
+    if client.ask("QUERY 1") == "OK {clients.size + 1} 1.000000000" { return }
+    _ = tasks.sleep(100ms)
+  }
+
+  panic("a connection's room wasn't given back")
 }

@@ -49,7 +49,7 @@ A request is one line of up to 65,536 bytes. You may send many before you read, 
 - That replies during concurrent uploads fit one order of the requests, that an upload is seen whole or not at all, and that a confirmed one is in every later answer.
 - Reading requests and writing replies, including that scores keep the order of their numbers.
 - That the textbook algorithm gives the isotonic fit. The tests compare the blocks with a model that finds them another way.
-- Shutdown, the longest lines, and a server whose memory is full.
+- Shutdown, the 60 s timeouts, the longest lines, and a server that has no memory left for pairs or no room for a connection.
 
 Overflow of a count, which would take 2^63 pairs, is checked at run time.
 

@@ -206,15 +206,25 @@ test "replies during concurrent uploads fit one order of the requests" with scen
   })
 }
 
+// Sends a query whose reply is too long to go out unread, and `then` after it. Returns what arrived
+// before this client stopped reading.
+fn stall(connection: Str, then: Str = "") -> Text {
+  request = "QUERY{" 1".repeat(30_000)}\n{then}"
+  write_bytes_until(connection, request, 0s, _ => true).bytes().utf8_lossy()
+}
+
+// The reply to that query, after just "ADD 1 1".
+fn long_reply() -> Text { "OK 1{" 1.000000000".repeat(30_000)}\n" }
+
 test "a long reply that's read slowly keeps to one snapshot, and holds nobody up" with scenarios {
   with_server(() => {
     _ = send("uploader", "ADD 1 1\n")
-    start = write_bytes_until("slow", "QUERY{" 1".repeat(30_000)}\n", 0s, _ => true).bytes()
+    start = stall("slow")
     wait(1s)
     expect send("uploader", "ADD 1 0\nQUERY 1\n") == "OK 2\nOK 2 0.500000000\n"
 
     expect start.size < 100_000
-    expect start.utf8_lossy() + send("slow", "") == "OK 1{" 1.000000000".repeat(30_000)}\n"
+    expect start + send("slow", "") == long_reply()
   })
 }
 
@@ -247,6 +257,76 @@ test "listings that are read slowly each keep to one snapshot" with scenarios {
     begun = replies.count(earlier)
     expect 1 <= begun < 10
     expect replies == earlier.repeat(begun) + later.repeat(10 - begun)
+  })
+}
+
+test "a connection that's silent for 60 s is closed" with scenarios {
+  with_server(() => {
+    // It's new, between requests, or partway through a line.
+    _ = write_bytes_until("a", each("", "BLOCKS\n", "ADD 1 1"), 200ms, _ => false)
+    wait(59s)
+    expect not write_bytes("a", "", 200ms).is_closed()
+
+    wait(1s)
+    last = write_bytes("a", "", 200ms)
+    expect last.is_closed() and last.bytes().is_empty()
+    expect send("b", "BLOCKS\n") == "OK 0 0\n"
+  })
+}
+
+test "each request gives a connection another 60 s" with scenarios {
+  with_server(() => {
+    for count in 1..=3 {
+      expect send("a", "ADD 1 1\n") == "OK {count}\n"
+      wait(59s)
+      expect not write_bytes("a", "", 200ms).is_closed()
+    }
+  })
+}
+
+test "a connection that reads nothing of a reply for 60 s is closed" with scenarios {
+  with_server(() => {
+    _ = send("uploader", "ADD 1 1\n")
+    (patient, late) = (stall("patient"), stall("late"))
+    wait(59s)
+    expect patient + send("patient", "") == long_reply()
+
+    wait(2s)
+    rest = write_bytes("late", "", 1s)
+    expect rest.is_closed()
+    expect late.size + rest.bytes().size < long_reply().size
+  })
+}
+
+test "a shutdown lets the requests that have arrived finish" with scenarios {
+  with_server(() => {
+    _ = send("uploader", "ADD 1 1\n")
+    start = stall("slow", then: "ADD 1 0\nQUERY 1\nADD 2 1")  // The last line is cut off.
+    wait(1s)
+
+    since = checkpoint()
+    tasks.all(send_sigterm, () => {
+      wait(1800ms)
+      rest = write_bytes_until("slow", "", 5s, _ => false)
+      expect start + rest.bytes().utf8_lossy() == long_reply() + "OK 2\nOK 2 0.500000000\n"
+      expect rest.is_closed()
+    })
+
+    expect since.exit_codes() == [0]
+  })
+}
+
+test "a shutdown waits 2 s for a client that doesn't read, and no longer" with scenarios {
+  with_server(() => {
+    _ = send("uploader", "ADD 1 1\n")
+    _ = stall("slow")
+    wait(1s)
+
+    since = checkpoint()
+    send_sigterm()
+    expect since.exit_codes() == [0]
+    elapsed_ms = checkpoint().at - since.at
+    expect 2000 <= elapsed_ms < 2200
   })
 }
 

@@ -11,7 +11,7 @@ const max_line_size = 65_536
 const reply_part_size = 16_384
 
 pub const options: listener.Options = listener.Options {
-  shutdown_timeout: 4s,
+  shutdown_timeout: 2.6s,  // Requests get 2 s, since the listener keeps 0.6 s for last messages.
   limits: tasks.Limits { cpu: :per_slice(10s), memory: 8 << 20 },
   files_per_connection: 0,
   memory_per_connection: 1 << 20,  // the longest QUERY, while it's parsed

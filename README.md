@@ -41,6 +41,7 @@ A request is one line of up to 65,536 bytes. You may send many before you read, 
 ## What's proved
 - In every snapshot, the blocks are in order and don't overlap, their exact means rise, and their weights sum to the number of pairs.
 - Each pair that's added is counted once, at its own score. The blocks are exactly what the textbook algorithm (src/isotonic.stet) gives for those counts, in whatever order the pairs came.
+- A block's weight and positives count exactly the accepted pairs whose scores are from its `low` to its `high`.
 - The task that holds the fit (src/owner.stet) takes an upload whole or not at all. It refuses one only when it's told that memory is short, and then nothing changes. Otherwise it publishes the fit with all of the upload's pairs before it makes the receipt, and nothing else is ever published.
 - A snapshot with any pairs has an answer for every score. It's between 0 and 1, and never falls as the score rises. For a score inside a block, it's that block's mean, rounded to nine places. Between two blocks it's the lower one's, and beyond the ends the nearest one's.
 - Each `QUERY` or `BLOCKS` asks for the latest snapshot exactly once, so its reply can't mix two of them, however slowly it's read.

@@ -4,8 +4,10 @@
 // The points are in a tree, and each node remembers the blocks that its own points pool into.
 // Pooling the blocks of two halves gives the same result as pooling all their points, so after a
 // new pair, only the nodes on its path have to be pooled again.
+part fit_proofs
+
 import ./blocks { Block, tallies }
-import ./isotonic { fit_of }
+import ./isotonic { fit_of, sum_over }
 import ./pairs { Pair, Score, max_score }
 import ./snapshot { Snapshot }
 

@@ -43,3 +43,20 @@ pub spec fn scores_rise(all: [Tally]) -> Bool {
 }
 
 pub spec fn total_weight(all: [Tally]) -> Int { all.sum(tally => tally.weight) }
+
+// The sum of `f(score, outcome)` over the tallies' pairs, with each taken to have its tally's
+// lowest score.
+pub spec fn sum_over(all: [Tally], f: fn(Int, Int) -> Int) -> Int {
+  all.sum(
+    tally => tally.positives * f(tally.low, 1) + (tally.weight - tally.positives) * f(tally.low, 0)
+  )
+}
+
+// `f` treats all the scores in a tally's range alike.
+pub spec fn is_level(all: [Tally], f: fn(Int, Int) -> Int) -> Bool {
+  every tally in all {
+    every score in tally.low..=tally.high {
+      f(score, 0) == f(tally.low, 0) and f(score, 1) == f(tally.low, 1)
+    }
+  }
+}

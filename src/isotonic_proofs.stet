@@ -81,3 +81,47 @@ pub proof fn rest_is_copied(fit: [Tally], more: [Tally], at: Int) {
 
   if at < more.size { rest_is_copied(fit, more[..more.size - 1], at) }
 }
+
+pub proof fn blocks_are_apart(fit: [Tally]) {
+  require scores_rise(fit)
+  claim every i in 0..fit.size {
+    every j in i + 1..fit.size { fit[i].high < fit[j].low }
+  }
+
+  if fit.size > 0 { blocks_are_apart(fit[..fit.size - 1]) }
+}
+
+proof fn push_keeps_sum(fit: [Tally], next: Tally, f: fn(Int, Int) -> Int) {
+  require scores_rise(fit + [next]), is_level(pushed(fit, next), f)
+  claim is_level(fit, f) and is_level([next], f)
+  claim sum_over(pushed(fit, next), f) == sum_over(fit, f) + sum_over([next], f)
+
+  if fit.last() is some(last) and not is_lower(last, next) {
+    push_keeps_sum(fit[..fit.size - 1], merged(last, next), f)
+    prove f(next.low, 0) == f(last.low, 0) and f(next.low, 1) == f(last.low, 1)
+  }
+}
+
+pub proof fn fit_keeps_sum(points: [Tally], f: fn(Int, Int) -> Int) {
+  require scores_rise(points), is_level(fit_of(points), f)
+  claim sum_over(fit_of(points), f) == sum_over(points, f)
+
+  if points.last() is some(last) {
+    rest = points[..points.size - 1]
+    fit_keeps_rules(rest)
+    push_keeps_sum(fit_of(rest), last, f)
+    fit_keeps_sum(rest, f)
+  }
+}
+
+pub proof fn sum_of_one_block(fit: [Tally], at: Int, f: fn(Int, Int) -> Int) {
+  require 0 <= at < fit.size
+  require every other in 0..fit.size {
+    if other != at { f(fit[other].low, 0) == 0 and f(fit[other].low, 1) == 0 }
+  }
+
+  claim sum_over(fit, f) == sum_over([fit[at]], f)
+
+  prove sum_over(fit[..at], f) == 0 and sum_over(fit[at + 1..], f) == 0
+  prove fit == fit[..at] + [fit[at]] + fit[at + 1..]
+}

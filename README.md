@@ -42,6 +42,7 @@ A request is one line of up to 65,536 bytes. You may send many before you read, 
 - In every snapshot, the blocks are in order and don't overlap, their exact means rise, and their weights sum to the number of pairs.
 - Each pair that's added is counted once, at its own score. The blocks are exactly what the textbook algorithm (src/isotonic.stet) gives for those counts, in whatever order the pairs came.
 - A block's weight and positives count exactly the accepted pairs whose scores are from its `low` to its `high`.
+- The blocks are the isotonic fit: no answers that never fall as the score rises have less squared error on the accepted pairs than the blocks' exact means (src/fit_proofs.stet). That's proved against all answers that are fractions, and before the means are rounded.
 - The task that holds the fit (src/owner.stet) takes an upload whole or not at all. It refuses one only when it's told that memory is short, and then nothing changes. Otherwise it publishes the fit with all of the upload's pairs before it makes the receipt, and nothing else is ever published.
 - A snapshot with any pairs has an answer for every score. It's between 0 and 1, and never falls as the score rises. For a score inside a block, it's that block's mean, rounded to nine places. Between two blocks it's the lower one's, and beyond the ends the nearest one's.
 - Each `QUERY` or `BLOCKS` asks for the latest snapshot exactly once, so its reply can't mix two of them, however slowly it's read.
@@ -49,7 +50,6 @@ A request is one line of up to 65,536 bytes. You may send many before you read, 
 ## What's only tested
 - That replies during concurrent uploads fit one order of the requests, that an upload is seen whole or not at all, and that a confirmed one is in every later answer.
 - Reading requests and writing replies, including that scores keep the order of their numbers.
-- That the textbook algorithm gives the isotonic fit. The tests compare the blocks with a model that finds them another way.
 - Shutdown, the 60 s timeouts, the longest lines, and a server that has no memory left for pairs or no room for a connection.
 
 Overflow of a count, which would take 2^63 pairs, is checked at run time.

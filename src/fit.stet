@@ -8,6 +8,7 @@ part fit_proofs
 
 import ./blocks { Block, tallies }
 import ./isotonic { fit_of, sum_over }
+import ./least_squares { Answers, answer_for, mean_at, squared_error }
 import ./pairs { Pair, Score, max_score }
 import ./snapshot { Snapshot }
 

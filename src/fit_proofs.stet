@@ -1,5 +1,41 @@
 part of fit
 
+// This is what makes the blocks the isotonic fit. Take any `rival` answers that never fall as the
+// score rises. Their squared error on the pairs is at least that of the blocks' exact means.
+pub proof fn has_least_squared_error(fit: Fit, rival: Answers, scale: Int) {
+  require least_squares.is_exact(scale, fit.accepted)
+  require every a in fit.history {
+    every b in fit.history {
+      if a.score < b.score { answer_for(rival, a.score) <= answer_for(rival, b.score) }
+    }
+  }
+
+  spec own = tallies(fit.snapshot().blocks)
+  claim fit.history.sum(pair => squared_error(pair.outcome, mean_at(own, scale, pair.score), scale))
+    <= fit.history.sum(pair => squared_error(pair.outcome, answer_for(rival, pair.score), scale))
+
+  points = tallies(fit.points())
+  isotonic.fit_keeps_rules(points)
+  least_squares.means_have_their_error(own, scale)
+  sum_by_blocks(fit, (score, outcome) => squared_error(outcome, mean_at(own, scale, score), scale))
+
+  least_squares.answers_have_their_error(points, scale, rival)
+  sum_by_points(
+    fit.points(),
+    fit.history,
+    (score, outcome) => squared_error(outcome, answer_for(rival, score), scale),
+  )
+
+  prove every at in 1..points.size {
+    answer_for(rival, points[at - 1].low) <= answer_for(rival, points[at].low)
+  } by {
+    point_has_a_pair(fit, at - 1)
+    point_has_a_pair(fit, at)
+  }
+
+  least_squares.fit_has_least_error(points, scale, rival)
+}
+
 // A block counts just the pairs whose scores are in its range. Since blocks don't overlap and their
 // weights sum to the number of pairs, that leaves no pair out.
 pub proof fn blocks_count_their_pairs(fit: Fit, block: Block) {
@@ -69,4 +105,11 @@ proof fn sum_at_one_score(all: [Pair], score: Int, f: fn(Int, Int) -> Int) {
       + (weight - positives) * f(score, 0)
 
   if all.size > 0 { sum_at_one_score(all[..all.size - 1], score, f) }
+}
+
+proof fn point_has_a_pair(fit: Fit, at: Int) {
+  require 0 <= at < fit.points().size
+  claim any pair in fit.history { pair.score == fit.points()[at].low }
+
+  prove weight_at(fit.points(), fit.points()[at].low) >= 1
 }

@@ -2,12 +2,30 @@
 // the score rises, its means have the least squared error. None of this is built into the program.
 //
 // To keep to integers, an answer is counted in units of 1/`scale`.
-import ./isotonic { Tally, fit_of, have_weight, is_lower, merged, pushed, total_weight }
+import ./isotonic { Tally, fit_of, have_weight, is_lower, merged, pushed, sum_over, total_weight }
 
-// The mean of up to `count` outcomes is a whole number of units. That's true of every multiple of
-// `count` factorial, so any answers that are fractions can be written at such a scale too.
+// The mean of up to `count` outcomes is a whole number of units.
 pub spec fn is_exact(scale: Int, count: Int) -> Bool {
   scale >= 1 and every weight in 1..=count { scale % weight == 0 }
+}
+
+spec fn factorial(n: Int) -> Int {
+  claim result >= 1
+
+  if n <= 0 { 1 } else { n * factorial(n - 1) }
+}
+
+// So asking for an exact scale rules out no answers that are fractions, whatever their denominator.
+pub proof fn exact_scale_exists(denominator: Int, count: Int) {
+  require denominator >= 1
+  decreases count
+  claim is_exact(denominator * factorial(count), count)
+
+  if count >= 1 {
+    exact_scale_exists(denominator * count, count - 1)
+    prove denominator * factorial(count) == denominator * count * factorial(count - 1)
+    prove (denominator * factorial(count - 1) * count) % count == 0
+  }
 }
 
 // An answer for each score. One that's left out gets 0.
@@ -17,6 +35,19 @@ pub spec fn answer_for(answers: Answers, score: Int) -> Int { answers.get(score)
 
 pub spec fn mean(tally: Tally, scale: Int) -> Int {
   if tally.weight >= 1 { scale * tally.positives / tally.weight } else { 0 }
+}
+
+// The mean of the block that `score` is in.
+pub spec fn mean_at(fit: [Tally], scale: Int, score: Int) -> Int {
+  if fit.first_where(block => block.low <= score <= block.high) is some(block) {
+    mean(block, scale)
+  } else {
+    0
+  }
+}
+
+pub spec fn squared_error(outcome: Int, answer: Int, scale: Int) -> Int {
+  (scale * outcome - answer) * (scale * outcome - answer)
 }
 
 // The squared error of giving all of a tally's pairs one answer.
@@ -45,6 +76,29 @@ pub proof fn fit_has_least_error(points: [Tally], scale: Int, answers: Answers) 
       answer_for(answers, last.low),
     )
     cap_never_helps(fit_of(points), scale, total_weight(points), answer_for(answers, last.low))
+  }
+}
+
+// Summing `error` over tallies is summing `squared_error` over their pairs.
+pub proof fn answers_have_their_error(points: [Tally], scale: Int, answers: Answers) {
+  claim sum_over(
+    points,
+    (score, outcome) => squared_error(outcome, answer_for(answers, score), scale),
+  ) == points.sum(point => error(point, scale, answer_for(answers, point.low)))
+}
+
+pub proof fn means_have_their_error(fit: [Tally], scale: Int) {
+  require isotonic.scores_rise(fit)
+  claim isotonic.is_level(
+    fit,
+    (score, outcome) => squared_error(outcome, mean_at(fit, scale, score), scale),
+  )
+  claim sum_over(fit, (score, outcome) => squared_error(outcome, mean_at(fit, scale, score), scale))
+    == fit.sum(block => error(block, scale, mean(block, scale)))
+
+  isotonic.blocks_are_apart(fit)
+  prove every block in fit {
+    every score in block.low..=block.high { mean_at(fit, scale, score) == mean(block, scale) }
   }
 }
 

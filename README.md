@@ -40,7 +40,7 @@ A request is one line of up to 65,536 bytes. You may send many before you read, 
 
 ## What's proved
 - In every snapshot, the blocks are in order and don't overlap, their exact means rise, and their weights sum to the number of pairs.
-- Each pair that's added is counted once, at its own score. The blocks are exactly what the textbook algorithm (src/isotonic.stet) gives for those counts, in whatever order the pairs came.
+- Each pair that's added is counted once, at its own score. The blocks are exactly what the textbook algorithm (src/isotonic.stet) gives for those counts. The same pairs give the same blocks, in whatever order they came.
 - A block's weight and positives count exactly the accepted pairs whose scores are from its `low` to its `high`.
 - The blocks are the isotonic fit: no answers that never fall as the score rises have less squared error on the accepted pairs than the blocks' exact means (src/fit_proofs.stet). That's proved against all answers that are fractions, and before the means are rounded.
 - The task that holds the fit (src/owner.stet) takes an upload whole or not at all. It refuses one only when it's told that memory is short, and then nothing changes. Otherwise it publishes the fit with all of the upload's pairs before it makes the receipt, and nothing else is ever published.

@@ -70,6 +70,29 @@ pub proof fn blocks_count_their_pairs(fit: Fit, block: Block) {
   }
 }
 
+// The same pairs give the same snapshot, in any order and however they're split into uploads.
+pub proof fn order_is_ignored(a: Fit, b: Fit) {
+  require is_permutation(a.history, b.history)
+  claim a.snapshot() == b.snapshot()
+
+  prove every score: Score {
+    weight_at(a.points(), score) == weight_at(b.points(), score)
+      and positives_at(a.points(), score) == positives_at(b.points(), score)
+  } by {
+    permutation_sum(a.history, b.history, pair => if pair.score == score {
+      pair.outcome
+    } else {
+      0
+    })
+  }
+
+  counts_decide_points(a.points(), b.points())
+  prove tallies(a.snapshot().blocks) == tallies(b.snapshot().blocks)
+  prove every at, block in a.snapshot().blocks {
+    blocks.tally(block) == tallies(b.snapshot().blocks)[at]
+  }
+}
+
 // A sum over the pairs can be worked out from the blocks, if it treats a block's scores alike.
 proof fn sum_by_blocks(fit: Fit, f: fn(Int, Int) -> Int) {
   require isotonic.is_level(fit_of(tallies(fit.points())), f)
@@ -112,4 +135,33 @@ proof fn point_has_a_pair(fit: Fit, at: Int) {
   claim any pair in fit.history { pair.score == fit.points()[at].low }
 
   prove weight_at(fit.points(), fit.points()[at].low) >= 1
+}
+
+proof fn counts_decide_points(a: [Block], b: [Block]) {
+  require are_points(a), are_points(b)
+  require every score: Score {
+    weight_at(a, score) == weight_at(b, score) and positives_at(a, score) == positives_at(b, score)
+  }
+
+  claim a == b
+
+  last_point_stands_alone(a)
+  last_point_stands_alone(b)
+  if a.last() is some(last) { prove weight_at(b, last.low) >= 1 }
+  if b.last() is some(last) { prove weight_at(a, last.low) >= 1 }
+  if a.size > 0 and b.size > 0 {
+    prove a[a.size - 1] == b[b.size - 1]
+    counts_decide_points(a[..a.size - 1], b[..b.size - 1])
+  }
+}
+
+proof fn last_point_stands_alone(points: [Block]) {
+  require are_points(points)
+  claim if points.last() is some(last) {
+    weight_at(points, last.low) == last.weight
+      and positives_at(points, last.low) == last.positives
+      and every score: Score {
+        if score > last.low { weight_at(points, score) == 0 }
+      }
+  }
 }

@@ -46,10 +46,12 @@ A request is one line of up to 65,536 bytes. You may send many before you read, 
 - The task that holds the fit (src/owner.stet) takes an upload whole or not at all. It refuses one only when it's told that memory is short, and then nothing changes. Otherwise it publishes the fit with all of the upload's pairs before it makes the receipt, and nothing else is ever published.
 - A snapshot with any pairs has an answer for every score. It's between 0 and 1, and never falls as the score rises. For a score inside a block, it's that block's mean, rounded to nine places. Between two blocks it's the lower one's, and beyond the ends the nearest one's.
 - Each `QUERY` or `BLOCKS` asks for the latest snapshot exactly once, so its reply can't mix two of them, however slowly it's read.
+- When an `ADD` or `QUERY` line is read without an error, its pairs or scores are just the line's words, in order.
 
 ## What's only tested
 - That replies during concurrent uploads fit one order of the requests, that an upload is seen whole or not at all, and that a confirmed one is in every later answer.
-- Reading requests and writing replies, including that scores keep the order of their numbers.
+- That every valid line is accepted, which error a bad one gets, that a word becomes the right score, and that scores keep the order of their numbers.
+- Writing replies.
 - Shutdown, the 60 s timeouts, the longest lines, and a server that has no memory left for pairs or no room for a connection.
 
 Overflow of a count, which would take 2^63 pairs, is checked at run time.

@@ -55,6 +55,22 @@ test "a score gets its block's mean, or that of the nearest block below" with sc
   })
 }
 
+test "a score is the nearest float, however it's spelled, and is listed with the fewest digits"
+    with scenarios {
+  with_server(() => {
+    _ = send("a", "ADD -0 0 0.0 0 0.10000000000000001 1 1e-1 0 -5e-324 0\n")
+    _ = send("a", "ADD 1.7976931348623157e308 1\n")
+    expect send("a", "BLOCKS\n").lines() == [
+      "OK 6 3",
+      "-5e-324 0 3 0 0.000000000",
+      "0.1 0.1 2 1 0.500000000",
+      "1.7976931348623157e+308 1.7976931348623157e+308 1 1 1.000000000",
+    ]
+
+    expect send("a", "QUERY 0.09999999999999999 0.1\n") == "OK 6 0.000000000 0.500000000\n"
+  })
+}
+
 test "a query is refused until there's a pair to answer from" with scenarios {
   with_server(() => {
     expect send("a", "QUERY 0.5\nADD 0.1 1\nQUERY 0.5\n") == "ERR no_data\nOK 1\nOK 1 1.000000000\n"

@@ -16,7 +16,7 @@ pub fn parse_score(text: Str) -> Score? {
   Score.of(if number < 0.0 { -distance } else { distance })
 }
 
-// Returns the shortest text that `parse_score` reads as the same score.
+// Returns the fewest significant digits that `parse_score` reads as the same score.
 pub fn score_text(score: Score) -> Text {
   magnitude = F64.from_bits(u64(score.abs()))
   "{if score < 0 { -magnitude } else { magnitude }}"

@@ -7,14 +7,40 @@ pub type Request = add(List<Pair>) | query(List<Score>) | blocks
 // The client is sent `ERR` and the case's name.
 pub type Refusal = unknown_command | bad_arguments | bad_score | bad_outcome | no_data | full
 
+spec fn is_score(word: [u8], score: Score) -> Bool {
+  word.utf8() is some(text) and pairs.parse_score(text) == score
+}
+
+// `words` are "ADD" and then just these pairs, in order.
+spec fn spell_upload(words: [List<u8>], upload: [Pair]) -> Bool {
+  words.size == 1 + 2 * upload.size and words[0] == "ADD" and every at, pair in upload {
+    is_score(words[1 + 2 * at], pair.score)
+      and words[2 + 2 * at] == if pair.outcome == 1 { "1" } else { "0" }
+  }
+}
+
+spec fn spell_query(words: [List<u8>], scores: [Score]) -> Bool {
+  words.size == 1 + scores.size
+    and words[0] == "QUERY"
+    and every at, score in scores { is_score(words[1 + at], score) }
+}
+
 // The words are taken one at a time, since a list of them could be eight times the line's size.
 pub fn parse_request(line: [u8]) -> Request fails Refusal {
+  // No word of the line is dropped, repeated or misplaced.
+  claim if succeeds and result is :add(upload) { spell_upload(line.word_list(), upload) }
+  claim if succeeds and result is :query(scores) { spell_query(line.word_list(), scores) }
+
   var words = (line.utf8() else fail Refusal.unknown_command).words()
   command = words.next() else fail Refusal.unknown_command
   match command {
     "ADD" => {
       var upload = List<Pair>()
       while words.next() is some(score) {
+        invariant 1 + 2 * upload.size <= line.word_list().size
+        invariant words.remaining() == line.word_list()[1 + 2 * upload.size..]
+        invariant spell_upload(line.word_list()[..1 + 2 * upload.size], upload)
+
         outcome = words.next() else fail Refusal.bad_arguments
         upload.push(Pair { score: parse_score(score), outcome: parse_outcome(outcome) })
       }

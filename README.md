@@ -47,6 +47,7 @@ A request is one line of up to 65,536 bytes. You may send many before you read, 
 - A snapshot with any pairs has an answer for every score. It's between 0 and 1, and never falls as the score rises. For a score inside a block, it's that block's mean, rounded to nine places. Between two blocks it's the lower one's, and beyond the ends the nearest one's.
 - Each `QUERY` or `BLOCKS` asks for the latest snapshot exactly once, so its reply can't mix two of them, however slowly it's read.
 - When an `ADD` or `QUERY` line is read without an error, its pairs or scores are just the line's words, in order.
+- An upload is handed to the fit's task once, and the client is told `OK n` or `ERR full` only if that task said so.
 
 ## What's only tested
 - That replies during concurrent uploads fit one order of the requests, that an upload is seen whole or not at all, and that a confirmed one is in every later answer.

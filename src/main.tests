@@ -3,7 +3,9 @@ import concurrency_check { Call, Timing }
 import runtime
 import sim
 import tasks
-import server/scenarios { checkpoint, close, send_sigterm, wait, write_bytes, write_bytes_until }
+import server/scenarios {
+  checkpoint, close, run_command, send_sigterm, wait, write_bytes, write_bytes_until,
+}
 import ./model
 import ./pairs { Pair }
 
@@ -354,5 +356,12 @@ test "a shutdown doesn't wait for an idle client" with scenarios {
     expect since.exit_codes() == [0]
     elapsed_ms = checkpoint().at - since.at
     expect elapsed_ms < 1000
+  })
+}
+
+test "a server that can't start says so in its exit code" with scenarios {
+  with_server(() => {
+    expect run_command("--listen nowhere").exit_code == 2
+    expect run_command("--listen 127.0.0.1:8090").exit_code == 1  // The port is taken.
   })
 }

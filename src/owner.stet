@@ -23,6 +23,8 @@ pub fn Board.publish(edit self, take snapshot: Frozen<Snapshot>) { @snapshot = s
 
 // Serves `Uploads` until it's canceled.
 pub fn run() {
+  claim Fit.new.calls.size == 1  // The fit never starts again.
+
   var fit = Fit()
   mailbox.serve(Uploads, upload => accept(edit fit, upload))
 }

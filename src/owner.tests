@@ -100,3 +100,22 @@ test "an upload is all in or all out, at whichever turn memory runs short" {
   expect accept(edit fit, later) == :accepted(kept.size)
   expect Published.latest().blocks == model.fit_of(kept)
 }
+
+test "other tasks get a turn during a large upload, and see none of it" {
+  upload = List.filled_by(1000, i => Pair { score: i, outcome: i % 2 })
+  var turns = 0
+  tasks.all(
+    () => {
+      while Published.latest().accepted == 0 and turns < 1000 {
+        turns += 1
+        _ = tasks.yield_now()
+      }
+    },
+    () => {
+      var fit = Fit()
+      _ = accept(edit fit, upload)
+    },
+  )
+  expect 9 <= turns < 1000
+  expect Published.latest().accepted == 1000
+}

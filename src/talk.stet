@@ -3,7 +3,7 @@ import net
 import tasks
 import server/listener
 import server/mailbox
-import ./owner { Published, Uploads }
+import ./owner { Published, Receipt, Uploads }
 import ./pairs { Pair, Score }
 import ./protocol
 
@@ -38,6 +38,15 @@ pub fn handle_connection(edit connection: listener.Connection) {
 }
 
 fn upload(take pairs: List<Pair>) -> Text {
+  // The pairs are handed over just once, and the client is told only what the owner said of them.
+  claim mailbox.call.calls.size == 1
+  claim before mailbox.call<List<Pair>, Receipt>(_, request, _) { request == old pairs }
+  claim if succeeds {
+    any mailbox.call<List<Pair>, Receipt>(_, _, _) returned receipt {
+      result == if receipt is :accepted(total) { "OK {total}\n" } else { "ERR full\n" }
+    }
+  }
+
   // If the owner doesn't answer, the pairs may or may not be in, so no reply would be true.
   receipt = mailbox.call(Uploads, pairs) catch _ { fail listener.EndReason.aborted }
   match receipt {

@@ -131,6 +131,10 @@ pub fn Fit.snapshot(self) -> Snapshot {
   claim tallies(result.blocks) == fit_of(tallies(@points()))
 
   proof isotonic.fit_keeps_rules(tallies(@points()))
+
+  // Without these steps, the search for the total gets lost among the claims about the history.
+  proof weights_agree(@points())
+  proof weights_agree(@root.pooled)
   Snapshot(@accepted, @root.pooled)
 }
 

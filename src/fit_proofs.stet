@@ -165,3 +165,7 @@ proof fn last_point_stands_alone(points: [Block]) {
       }
   }
 }
+
+proof fn weights_agree(all: [Block]) {
+  claim isotonic.total_weight(tallies(all)) == total_weight(all)
+}

@@ -45,7 +45,6 @@ pub proof fn blocks_count_their_pairs(fit: Fit, block: Block) {
     == fit.history.sum(pair => if block.low <= pair.score <= block.high { pair.outcome } else { 0 })
 
   pooled = fit_of(tallies(fit.points()))
-  isotonic.fit_keeps_rules(tallies(fit.points()))
   isotonic.blocks_are_apart(pooled)
   if fit.snapshot().blocks.find(block) is some(at) {
     prove pooled[at] == blocks.tally(block)
@@ -75,22 +74,7 @@ pub proof fn order_is_ignored(a: Fit, b: Fit) {
   require is_permutation(a.history, b.history)
   claim a.snapshot() == b.snapshot()
 
-  prove every score: Score {
-    weight_at(a.points(), score) == weight_at(b.points(), score)
-      and positives_at(a.points(), score) == positives_at(b.points(), score)
-  } by {
-    permutation_sum(a.history, b.history, pair => if pair.score == score {
-      pair.outcome
-    } else {
-      0
-    })
-  }
-
   counts_decide_points(a.points(), b.points())
-  prove tallies(a.snapshot().blocks) == tallies(b.snapshot().blocks)
-  prove every at, block in a.snapshot().blocks {
-    blocks.tally(block) == tallies(b.snapshot().blocks)[at]
-  }
 }
 
 // A sum over the pairs can be worked out from the blocks, if it treats a block's scores alike.
@@ -147,12 +131,7 @@ proof fn counts_decide_points(a: [Block], b: [Block]) {
 
   last_point_stands_alone(a)
   last_point_stands_alone(b)
-  if a.last() is some(last) { prove weight_at(b, last.low) >= 1 }
-  if b.last() is some(last) { prove weight_at(a, last.low) >= 1 }
-  if a.size > 0 and b.size > 0 {
-    prove a[a.size - 1] == b[b.size - 1]
-    counts_decide_points(a[..a.size - 1], b[..b.size - 1])
-  }
+  if a.size > 0 and b.size > 0 { counts_decide_points(a[..a.size - 1], b[..b.size - 1]) }
 }
 
 proof fn last_point_stands_alone(points: [Block]) {

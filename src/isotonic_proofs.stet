@@ -98,7 +98,6 @@ proof fn push_keeps_sum(fit: [Tally], next: Tally, f: fn(Int, Int) -> Int) {
 
   if fit.last() is some(last) and not is_lower(last, next) {
     push_keeps_sum(fit[..fit.size - 1], merged(last, next), f)
-    prove f(next.low, 0) == f(last.low, 0) and f(next.low, 1) == f(last.low, 1)
   }
 }
 
@@ -121,7 +120,4 @@ pub proof fn sum_of_one_block(fit: [Tally], at: Int, f: fn(Int, Int) -> Int) {
   }
 
   claim sum_over(fit, f) == sum_over([fit[at]], f)
-
-  prove sum_over(fit[..at], f) == 0 and sum_over(fit[at + 1..], f) == 0
-  prove fit == fit[..at] + [fit[at]] + fit[at + 1..]
 }

@@ -21,11 +21,7 @@ pub proof fn exact_scale_exists(denominator: Int, count: Int) {
   decreases count
   claim is_exact(denominator * factorial(count), count)
 
-  if count >= 1 {
-    exact_scale_exists(denominator * count, count - 1)
-    prove denominator * factorial(count) == denominator * count * factorial(count - 1)
-    prove (denominator * factorial(count - 1) * count) % count == 0
-  }
+  if count >= 1 { exact_scale_exists(denominator * count, count - 1) }
 }
 
 // An answer for each score. One that's left out gets 0.
@@ -96,7 +92,6 @@ pub proof fn means_have_their_error(fit: [Tally], scale: Int) {
   claim sum_over(fit, (score, outcome) => squared_error(outcome, mean_at(fit, scale, score), scale))
     == fit.sum(block => error(block, scale, mean(block, scale)))
 
-  isotonic.blocks_are_apart(fit)
   prove every block in fit {
     every score in block.low..=block.high { mean_at(fit, scale, score) == mean(block, scale) }
   }
@@ -119,8 +114,6 @@ proof fn mean_is_exact(tally: Tally, scale: Int, count: Int) {
   require 1 <= tally.weight <= count, is_exact(scale, count)
   claim mean(tally, scale) * tally.weight == scale * tally.positives
 
-  prove scale % tally.weight == 0
-
   units = scale / tally.weight
   prove scale * tally.positives == units * tally.positives * tally.weight
 }
@@ -129,6 +122,7 @@ proof fn means_compare(a: Tally, b: Tally, scale: Int, count: Int) {
   require 1 <= a.weight <= count, 1 <= b.weight <= count, is_exact(scale, count)
   claim is_lower(a, b) == (mean(a, scale) < mean(b, scale))
 
+  // The two differences have the same sign, since weights and the scale are positive.
   mean_is_exact(a, scale, count)
   mean_is_exact(b, scale, count)
   prove (mean(b, scale) - mean(a, scale)) * (a.weight * b.weight)
@@ -143,7 +137,6 @@ proof fn nearer_is_better(tally: Tally, scale: Int, count: Int, near: Int, far: 
   mean_is_exact(tally, scale, count)
   prove error(tally, scale, far) - error(tally, scale, near)
     == tally.weight * ((far - near) * (far + near - 2 * mean(tally, scale)))
-  prove (far - near) * (far + near - 2 * mean(tally, scale)) >= 0
 }
 
 proof fn cap_never_helps(fit: [Tally], scale: Int, count: Int, cap: Int) {

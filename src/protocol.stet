@@ -37,9 +37,7 @@ pub fn parse_request(line: [u8]) -> Request fails Refusal {
     "ADD" => {
       var upload = List<Pair>()
       while words.next() is some(score) {
-        invariant 1 + 2 * upload.size <= line.word_list().size
         invariant words.remaining() == line.word_list()[1 + 2 * upload.size..]
-        invariant spell_upload(line.word_list()[..1 + 2 * upload.size], upload)
 
         outcome = words.next() else fail Refusal.bad_arguments
         upload.push(Pair { score: parse_score(score), outcome: parse_outcome(outcome) })

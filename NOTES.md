@@ -17,7 +17,8 @@
 ## Other rules
 - Neighbors with equal means are one block.
 - A score is read as the nearest 64-bit float, and -0 is the same score as 0. `BLOCKS` prints the fewest significant digits that read back as that float, with an exponent such as `e-7` or `e+21` if it's very small or large.
-- Commands are in capitals, words are parted by spaces or tabs, and a line ends with LF or CR LF. An empty line, or one that isn't UTF-8, is an unknown command. A line that's cut off counts for nothing.
+- Commands are in capitals, words are parted by spaces or tabs (or a form feed or a lone CR), and a line ends with LF or CR LF. An empty line, or one that isn't UTF-8, is an unknown command. A line that's cut off counts for nothing.
+- A connection that begins as an HTTP request does is closed with no reply.
 - If a connection ends before an `ADD` is answered, its pairs may all be in or all be out. Sending them again may count them twice.
 - A connection that's silent for 60 s, or reads nothing of a reply for that long, is closed. When memory is short, one that needs more may be reset.
 - SIGTERM lets the requests that have arrived finish, for up to 2 s, and then the server exits with 0.

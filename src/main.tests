@@ -113,6 +113,14 @@ test "a line that isn't a command closes the connection" with scenarios {
   })
 }
 
+test "a web page's request is closed with no reply, and its body isn't used" with scenarios {
+  with_server(() => {
+    reply = write_bytes("a", "POST / HTTP/1.1\r\nHost: x\r\n\r\nADD 1 1\n", 1s)
+    expect reply.bytes().is_empty() and reply.is_closed()
+    expect send("b", "BLOCKS\n") == "OK 0 0\n"
+  })
+}
+
 test "a line that isn't UTF-8 is an unknown command, whatever it begins with" with scenarios {
   with_server(() => {
     reply = write_bytes("a", concat([each("", "ADD 1 1 ", "QUERY 1"), [0xFF], "\nADD 1 1\n"]), 1s)
@@ -122,9 +130,9 @@ test "a line that isn't UTF-8 is an unknown command, whatever it begins with" wi
   })
 }
 
-test "any run of spaces and tabs parts words" with scenarios {
+test "any run of ASCII white space parts words" with scenarios {
   with_server(() => {
-    gap = each("\t", "  ", " \t ")
+    gap = each("\t", "  ", " \t ", "\r", "{Char(u8(12))}")
     expect send("a", "ADD 1 0 2 1\n QUERY 1 2 \nBLOCKS \r\n".replace(" ", gap)).lines() == [
       "OK 2",
       "OK 2 0.000000000 1.000000000",

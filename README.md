@@ -39,23 +39,35 @@ A request is one line of up to 65,536 bytes. You may send many before you read, 
 | `ERR busy` | There's no room for the connection | is closed |
 
 ## What's proved
+The fit (src/fit.stet and src/fit_proofs.stet):
 - In every snapshot, the blocks are in order and don't overlap, their exact means rise, and their weights sum to the number of pairs.
-- Each pair that's added is counted once, at its own score. The blocks are exactly what the textbook algorithm (src/isotonic.stet) gives for those counts. The same pairs give the same blocks, in whatever order they came.
-- A block's weight and positives count exactly the accepted pairs whose scores are from its `low` to its `high`.
-- The blocks are the isotonic fit: no answers that never fall as the score rises have less squared error on the accepted pairs than the blocks' exact means (src/fit_proofs.stet). That's proved against all answers that are fractions, and before the means are rounded.
-- The task that holds the fit (src/owner.stet) takes an upload whole or not at all. It refuses one only when it's told that memory is short, and then nothing changes. Otherwise it publishes the fit with all of the upload's pairs before it makes the receipt, and nothing else is ever published.
-- A snapshot with any pairs has an answer for every score. It's between 0 and 1, and never falls as the score rises. For a score inside a block, it's that block's mean, rounded to nine places. Between two blocks it's the lower one's, and beyond the ends the nearest one's.
-- Each `QUERY` or `BLOCKS` asks for the latest snapshot exactly once, so its reply can't mix two of them, however slowly it's read.
+- Each pair that's added is counted once. A block's weight and positives count exactly the pairs whose scores are from its `low` to its `high`.
+- The blocks are the isotonic fit. Of all the answers that never fall as the score rises, none have less squared error on the pairs than the blocks' exact means. That's against any answers that are fractions, and before the means are rounded.
+- The blocks are exactly what the textbook algorithm (src/isotonic.stet) gives. The same pairs give the same blocks, in whatever order they came.
+
+Answers (src/snapshot.stet):
+- A snapshot with any pairs has an answer for every score. It's between 0 and 1, and never falls as the score rises.
+- For a score inside a block, it's that block's mean, rounded to nine places. Between two blocks it's the lower one's, and beyond the ends the nearest one's.
+
+Requests (src/protocol.stet, src/talk.stet and src/owner.stet):
 - When an `ADD` or `QUERY` line is read without an error, its pairs or scores are just the line's words, in order.
-- An upload is handed to the fit's task once, and the client is told `OK n` or `ERR full` only if that task said so.
+- An upload is handed once to the task that holds the fit, and the reply to it is what that task said.
+- That task takes an upload whole or not at all. It refuses one only when it's told that memory is short, and then nothing changes. Otherwise it publishes the fit with all of the upload's pairs before it confirms them. It publishes no other fit, and no other code adds to the fit or publishes one.
+- The code that writes a `QUERY` or `BLOCKS` reply gets the latest snapshot exactly once, however slowly the reply is read.
+
+Each of those is about one step of a request, and a call that doesn't panic. How the steps are joined up, across tasks and sockets, is only tested.
 
 ## What's only tested
 - That replies during concurrent uploads fit one order of the requests, that an upload is seen whole or not at all, and that a confirmed one is in every later answer.
+- That each line is passed to the right step, and that a reply's text says what its snapshot holds.
 - That every valid line is accepted, which error a bad one gets, that a word becomes the right score, and that scores keep the order of their numbers.
-- Writing replies.
-- Shutdown, the 60 s timeouts, the longest lines, and a server that has no memory left for pairs or no room for a connection.
+- That other requests get a turn during a large upload.
+- Shutdown, exit codes, the 60 s timeouts, the longest lines, and a server that has no memory left for pairs or no room for a connection.
 
-Overflow of a count, which would take 2^63 pairs, is checked at run time.
+The tests also compare the blocks with a model that finds them another way.
+
+## What's checked at run time
+Overflow of a count, which would take 2^63 pairs, the depth of the fit's tree, and that a few numbers are in range, such as a score's bits and a mean. If one of those checks failed, it would end the connection, or the whole server if it was in the fit.
 
 ## Speed
 With five million different scores, one core took about 110,000 pairs a second in lines of 1,000, or 45,000 a second in lines of one. A query waited 1 to 2 ms meanwhile, and at worst 10 ms.

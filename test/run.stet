@@ -12,6 +12,7 @@ fn main() {
   with_server("1G", check_many_clients)
   with_server("1G", check_long_listing)
   with_server("48M", check_full_memory)
+  with_server("22M", check_full_of_blocks)
   with_server("48M", check_busy)
 }
 
@@ -113,6 +114,10 @@ fn check_many_clients() {
   }
 }
 
+fn upload_at(score: F64, positives: Int, weight: Int) -> Text {
+  "ADD" + " {score} 1".repeat(positives) + " {score} 0".repeat(weight - positives)
+}
+
 // Each fraction as a score with that mean gives the most blocks that so many pairs can have.
 fn check_long_listing() {
   var client = Client(), accepted = 0, count = 0
@@ -120,10 +125,9 @@ fn check_long_listing() {
     for positives in 1..weight {
       if positives.gcd(weight) != 1 { continue }
       score = F64(positives) / F64(weight)
-      pairs = " {score} 1".repeat(positives) + " {score} 0".repeat(weight - positives)
       accepted += weight
       count += 1
-      client.expect_reply("ADD{pairs}", "OK {accepted}")
+      client.expect_reply(upload_at(score, positives, weight), "OK {accepted}")
     }
   }
 
@@ -145,6 +149,29 @@ fn check_full_memory() {
   if not analyst.ask("QUERY" + " 1".repeat(32_765)).starts_with("OK {accepted} ") {
     panic("a full server didn't answer")
   }
+}
+
+// Scores that are close together make the fit's tree deep, and every level holds all their blocks.
+fn check_full_of_blocks() {
+  var client = Client(), accepted = 0
+  for weight in 2..=250 {
+    for positives in 1..weight {
+      if positives.gcd(weight) != 1 { continue }
+      score = 0.9 + 1e-9 * F64(positives) / F64(weight)
+      reply = client.ask(upload_at(score, positives, weight))
+      if reply == "ERR full" {
+        var analyst = Client()
+        if analyst.check_blocks() != accepted { panic("pairs were lost or counted twice") }
+        analyst.expect_reply("QUERY 0.9000000005", "OK {accepted} 0.500000000")
+        return
+      }
+
+      accepted += weight
+      if reply != "OK {accepted}" { panic("unexpected reply {reply}") }
+    }
+  }
+
+  panic("the memory never filled")
 }
 
 // This much memory has room for a few dozen connections.

@@ -1,4 +1,6 @@
 import random
+import runtime
+import tasks
 import ./model
 import ./pairs { Outcome }
 
@@ -67,4 +69,41 @@ test "the fit is the model's over many leaves, and the tree stays shallow" {
   fit.add(stream[fit.accepted..])
   expect fit.snapshot() == Snapshot(800, model.fit_of(stream))
   expect 3 <= fit.root.depth() <= 64
+}
+
+const test_memory = 1 << 30
+
+fn memory_in_use() -> Int {
+  test_memory - (runtime.read(:memory_left) else panic("the test has a memory limit"))
+}
+
+// An upload is let in until 70% of the memory is in use, so it has to fit in what's left. It may
+// add three tenths to the fit, and 5 KB for each pair, which is what a new level of the tree takes.
+test "an upload never makes the fit's memory jump, however its scores are spread" {
+  (first, gap) = each((0, 1), (-2000, 1), (1 << 61, 1 << 20), (-(1 << 61), 1 << 50))
+  is_falling = each(false, true)
+  early_copies = each(1, 10)  // With more, the tree's levels all begin together, and grow in step.
+  tasks.isolated(limits: tasks.Limits { memory: test_memory }, () => {
+    var fit = Fit()
+
+    // Each fraction gets a block of its own, with that mean.
+    for weight in 2..=60 {
+      for at in 1..weight {
+        positives = if is_falling { weight - at } else { at }
+        if positives.gcd(weight) != 1 { continue }
+        score = first + 4000 * positives / weight * gap
+        size = weight * (if weight < 20 { early_copies } else { 1 })
+        upload = List.filled_by(size, i => Pair {
+          score,
+          outcome: if i % weight < positives { 1 } else { 0 },
+        })
+
+        before = memory_in_use()
+        fit.add(upload)
+        expect memory_in_use() <= before * 13 / 10 + 5000 * upload.size
+      }
+    }
+
+    expect fit.snapshot().blocks.size == 1101
+  })
 }

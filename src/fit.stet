@@ -151,16 +151,17 @@ fn Node.add(edit self, pair: Pair, low: Score, high: Score) {
   claim has_one_more(points_of(@content), points_of(old @content), pair)
 
   @is_stale = true
-  if @content is :leaf(points) and points.size >= max_leaf_size {
-    @content = split(points, (low >> 1) + (high >> 1))
-  }
-
   match edit @content {
     :leaf(points) => add_to_points(edit points, pair)
     :branch(pivot, below, above) => {
       // allow(may-not-terminate): each level halves the range, and a small one can't fill a leaf
       if pair.score < pivot { below.add(pair, low, pivot) } else { above.add(pair, pivot, high) }
     }
+  }
+
+  // This comes last, so that one pair adds at most one level, and so little memory.
+  if @content is :leaf(points) and points.size > max_leaf_size {
+    @content = split(points, (low >> 1) + (high >> 1))
   }
 }
 
@@ -199,6 +200,9 @@ fn Node.refresh(edit self) {
       proof isotonic.fit_keeps_rules(upper)
       proof isotonic.halves_pool_alike(lower, upper)
       prove tallies(points_of(below.content) + points_of(above.content)) == lower + upper
+
+      // Many levels may hold the same blocks, so lists that doubled would all do so at once.
+      @pooled.reserve_exact(below.pooled.size + above.pooled.size)
       @pooled.extend(below.pooled)
       blocks.join_pooled(edit @pooled, above.pooled)
     }

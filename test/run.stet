@@ -162,7 +162,7 @@ fn check_full_of_blocks() {
       if reply == "ERR full" {
         var analyst = Client()
         if analyst.check_blocks() != accepted { panic("pairs were lost or counted twice") }
-        analyst.expect_reply("QUERY 0.9000000005", "OK {accepted} 0.500000000")
+        analyst.expect_reply("QUERY {0.9 + 1e-9 / 2.0}", "OK {accepted} 0.500000000")
         return
       }
 

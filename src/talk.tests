@@ -1,0 +1,30 @@
+import server/scenarios { write_bytes }
+import ./blocks { Block }
+import ./owner { Board }
+import ./snapshot { Snapshot }
+
+// Work takes no time in a scene, so an owner that never starts stands for one that's busy with
+// other clients' uploads.
+fn serve_with_busy_owner() -> u8 {
+  snapshot = Snapshot(1, [Block { low: 0, high: 0, weight: 1, positives: 1 }])
+  with Uploads = mailbox.new(), Published = Board { snapshot: Frozen.of(snapshot) } {
+    _ = listener.serve(
+      "127.0.0.1",
+      8090,
+      options,
+      _ => {},
+      connection => handle_connection(edit connection),
+      send_goodbye,
+    )
+  }
+
+  0
+}
+
+test "an answer doesn't wait for an upload that was sent after its question" with scenarios {
+  (question, answer) =
+    each(("QUERY 0\n", "OK 1 1.000000000\n"), ("BLOCKS\n", "OK 1 1\n0 0 1 1 1.000000000\n"))
+  scenarios.run(serve_with_busy_owner, () => {
+    expect write_bytes("a", "{question}ADD 1 1\n", 1s).bytes().utf8_lossy() == answer
+  })
+}

@@ -17,7 +17,15 @@ pub const options: listener.Options = listener.Options {
   memory_per_connection: 1 << 20,  // the longest QUERY, while it's parsed
 }
 
+spec fn are_answers_flushed() -> Bool {
+  (after send_answers(_, _) returned _ { listener.Connection.flush returned _ })
+    and after send_blocks(_) returned _ { listener.Connection.flush returned _ }
+}
+
 pub fn handle_connection(edit connection: listener.Connection) {
+  // No finished answer is held back during a wait for the owner, who may have a long queue.
+  claim before mailbox.call<List<Pair>, Receipt>(_, _, _) { are_answers_flushed() }
+
   loop {
     connection.mark_idle()  // A shutdown doesn't wait for a connection that is between requests.
     line = connection.read_line(max_line_size)

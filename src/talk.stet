@@ -26,7 +26,10 @@ pub fn handle_connection(edit connection: listener.Connection) {
   // No finished answer is held back during a wait for the owner, who may have a long queue.
   claim before mailbox.call<List<Pair>, Receipt>(_, _, _) { are_answers_flushed() }
 
+  var holds_answer = false
   loop {
+    invariant holds_answer or are_answers_flushed()
+
     connection.mark_idle()  // A shutdown doesn't wait for a connection that is between requests.
     line = connection.read_line(max_line_size)
     request = protocol.parse_request(line) catch refusal {
@@ -36,6 +39,12 @@ pub fn handle_connection(edit connection: listener.Connection) {
       if refusal is :unknown_command { return }
       continue
     }
+
+    // `send` holds replies back while more requests are waiting. Receipts may stay held, since a
+    // write to a client that has sent its uploads and left would end this before they were all in.
+    is_upload = request is :add(_)
+    if is_upload and holds_answer { connection.flush() }
+    holds_answer = not is_upload
 
     match take request {
       :add(pairs) => connection.send(upload(pairs))

@@ -9,6 +9,7 @@ import server/listener
 
 fn main() {
   with_server("1G", check_longest_lines)
+  with_server("1G", check_unread_receipts)
   with_server("1G", check_many_clients)
   with_server("1G", check_long_listing)
   with_server("48M", check_full_memory)
@@ -93,6 +94,26 @@ fn check_longest_lines() {
   var client = Client()
   client.expect_reply("ADD" + " 1 1".repeat(16_383), "OK 16383")
   client.expect_reply("QUERY" + " 1".repeat(32_765), "OK 16383" + " 1.000000000".repeat(32_765))
+}
+
+// A client that leaves can't count on its uploads, but a few that arrived together aren't dropped
+// for a receipt that couldn't be sent.
+fn check_unread_receipts() {
+  send_and_leave("ADD 1 1\n".repeat(100))
+
+  var client = Client()
+  for _ in 0..100 {
+    if client.ask("QUERY 1") == "OK 100 1.000000000" { return }
+    _ = tasks.sleep(100ms)
+  }
+
+  panic("uploads were dropped")
+}
+
+fn send_and_leave(requests: Str) {
+  var client = Client()
+  client.connection.send(requests)
+  client.connection.flush()
 }
 
 // Fifty clients upload half a million pairs in all, and ask questions in between.

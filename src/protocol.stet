@@ -30,6 +30,9 @@ pub fn parse_request(line: [u8]) -> Request fails Refusal {
   // No word of the line is dropped, repeated or misplaced.
   claim if succeeds and result is :add(upload) { spell_upload(line.word_list(), upload) }
   claim if succeeds and result is :query(scores) { spell_query(line.word_list(), scores) }
+  claim if succeeds and result is :blocks {
+    line.word_list().size == 1 and line.word_list()[0] == "BLOCKS"
+  }
 
   var words = (line.utf8() else fail Refusal.unknown_command).words()
   command = words.next() else fail Refusal.unknown_command

@@ -286,6 +286,16 @@ test "listings that are read slowly each keep to one snapshot" with scenarios {
   })
 }
 
+test "a long reply is written in parts, so that a slow reader holds little memory" with scenarios {
+  with_server(() => {
+    upload_many_blocks()
+    request = each("BLOCKS\n", "QUERY{" 1".repeat(2000)}\n")
+    earlier_writes = Net.write.calls.size
+    expect send("a", request).size > 20_000
+    expect Net.write.calls[earlier_writes..].all(call => call.args.bytes.size < 17_000)
+  })
+}
+
 test "a connection that's silent for 60 s is closed" with scenarios {
   with_server(() => {
     // It's new, between requests, or partway through a line.

@@ -17,10 +17,10 @@ Then, in bash:
     0.4 0.6 2 1 0.500000000
     0.9 0.9 1 1 1.000000000
 
-The pairs are kept only in memory, at about 75 bytes for each different score. There's no sign-in, so listen only where every caller is trusted.
+The pairs are kept only in memory, at about 75 bytes for each different score. It's more if they make thousands of blocks, which take up to 2 KB each. There's no sign-in, so listen only where every caller is trusted.
 
 ## The protocol
-A request is one line of up to 65,536 bytes. You may send many before you read, but keep reading, since the server waits for a client that doesn't. A score is any finite decimal number, such as `-2.5` or `1e-7`, and an outcome is `0` or `1`.
+A request is one line of up to 65,536 bytes. You may send many before you read, but keep reading, since the server waits for a client that doesn't. Read every reply before you close, or uploads may be dropped. A score is any decimal number in a 64-bit float's range, such as `-2.5` or `1e-7`, and an outcome is `0` or `1`.
 
 | Request | Reply |
 |-|-|
@@ -28,13 +28,13 @@ A request is one line of up to 65,536 bytes. You may send many before you read, 
 | `QUERY score [score …]` | `OK n` and a probability for each score, all from one snapshot |
 | `BLOCKS` | `OK n k`, and then k lines of `low high weight positives mean` |
 
-`n` is the number of pairs accepted so far, so two replies with the same `n` come from the same fit. A score gets the mean of its block, to nine places. Between two blocks it gets the lower one's, and beyond the ends the nearest one's.
+`n` is the number of pairs accepted so far, so two replies with the same `n` come from the same fit, unless the server restarted between them. A score gets the mean of its block, to nine places. Between two blocks it gets the lower one's, and beyond the ends the nearest one's.
 
 | Error | Meaning | The connection |
 |-|-|-|
 | `ERR bad_arguments`, `ERR bad_score`, `ERR bad_outcome` | The line has a mistake, and none of it was used | stays open |
 | `ERR no_data` | There are no pairs to answer from yet | stays open |
-| `ERR full` | The pairs fill 70% of the memory limit (`STET_MEMORY`, or else the machine's), so these were refused. Questions are still answered | stays open |
+| `ERR full` | 70% of the memory limit (`STET_MEMORY`, or else the machine's) is in use, so these pairs were refused. Uploads that are waiting their turn count too, so a later try may work. Questions are still answered, though a very long one may be reset | stays open |
 | `ERR unknown_command`, `ERR too_long` | The line isn't a request | is closed |
 | `ERR busy` | There's no room for the connection | is closed |
 
@@ -54,6 +54,7 @@ Requests (src/protocol.stet, src/talk.stet and src/owner.stet):
 - An upload is handed once to the task that holds the fit, and the reply to it is what that task said.
 - That task takes an upload whole or not at all. It refuses one only when it's told that memory is short, and then nothing changes. Otherwise it publishes the fit with all of the upload's pairs before it confirms them. It publishes no other fit, and no other code adds to the fit or publishes one.
 - The code that writes a `QUERY` or `BLOCKS` reply gets the latest snapshot exactly once, however slowly the reply is read.
+- That reply is sent before its connection waits on a later upload.
 
 Each of those is about one step of a request, and a call that doesn't panic. How the steps are joined up, across tasks and sockets, is only tested.
 
@@ -62,6 +63,7 @@ Each of those is about one step of a request, and a call that doesn't panic. How
 - That each line is passed to the right step, and that a reply's text says what its snapshot holds.
 - That every valid line is accepted, which error a bad one gets, that a word becomes the right score, and that scores keep the order of their numbers.
 - That other requests get a turn during a large upload.
+- That the fit's memory grows in small steps, and that a slow reader holds little. An upload that's built for it can still overrun a small limit (NOTES.md).
 - Shutdown, exit codes, the 60 s timeouts, the longest lines, and a server that has no memory left for pairs or no room for a connection.
 
 The tests also compare the blocks with a model that finds them another way.
@@ -70,4 +72,4 @@ The tests also compare the blocks with a model that finds them another way.
 Overflow of a count, which would take 2^63 pairs, the depth of the fit's tree, and that a few numbers are in range, such as a score's bits and a mean. If one of those checks failed, it would end the connection, or the whole server if it was in the fit.
 
 ## Speed
-With five million different scores, one core took about 110,000 pairs a second in lines of 1,000, or 45,000 a second in lines of one. A query waited 1 to 2 ms meanwhile, and at worst 10 ms.
+With five million different scores, one core took about 110,000 pairs a second in lines of 1,000, or 45,000 a second in lines of one. A query waited 1 to 2 ms meanwhile, and at worst 10 ms. Those scores made a few hundred blocks. With 19,000 blocks, lines of one ran at 1,000 to 2,000 a second.

@@ -44,6 +44,12 @@ pub fn Block.merged_with(self, next: Block) -> Block {
   }
 }
 
+pub fn Block.without(self, pair: Pair) -> Block {
+  require @low <= pair.score <= @high
+
+  Block { ..self, weight: @weight - 1, positives: @positives - pair.outcome }
+}
+
 // Puts `block` after the others, and merges it with its neighbors until the means rise again. Equal
 // means are merged too, which changes no answer and keeps the list short.
 fn push_pooled(edit pooled: List<Block>, block: Block) {

@@ -1,30 +1,40 @@
-// The isotonic fit of all the pairs so far. A new pair can split a block as well as merge two, so
+// The isotonic fit of the pairs that are held. A pair can split a block as well as merge two, so
 // this keeps a point for each different score, which is a block of that score's pairs.
 //
 // The points are in a tree, and each node remembers the blocks that its own points pool into.
 // Pooling the blocks of two halves gives the same result as pooling all their points, so after a
-// new pair, only the nodes on its path have to be pooled again.
+// pair comes or goes, only the nodes on its path have to be pooled again.
 part fit_proofs
 
 import ./blocks { Block, tallies }
 import ./isotonic { fit_of, sum_over }
 import ./least_squares { Answers, answer_for, mean_at, squared_error }
+import ./pair_queue { PairQueue }
 import ./pairs { Pair, Score, max_score }
-import ./snapshot { Snapshot }
+import ./snapshot { Snapshot, is_within }
+import ./window { WindowSize }
 
 const max_leaf_size = 64
 
 pub type Fit {
   pub readonly accepted: Int = 0,
+  pub readonly forgotten: Int = 0,  // how many of the oldest pairs are no longer held
   pub readonly history: ProofOnly<List<Pair>> = proof_only([]),  // every pair so far, in order
+  pub readonly window: WindowSize?,
+  queue: PairQueue = PairQueue(),  // the held pairs, but only if there's a window
   root: Node = Node { content: :leaf([]), is_stale: false },
 }
   claim not @root.is_stale
-  claim @accepted == total_weight(points_of(@root.content))
-  claim @accepted == @history.size
-  claim are_counts_of(points_of(@root.content), @history)
+  claim @accepted - @forgotten == total_weight(points_of(@root.content))
+  claim 0 <= @forgotten <= @accepted and @accepted == @history.size
+  claim are_counts_of(points_of(@root.content), @history[@forgotten..])
+  claim is_within(@window, @accepted, @accepted - @forgotten)
+  claim @window is none or @queue.items() == @history[@forgotten..]
 
-// The different scores so far, in order, each with its pairs.
+// The held pairs are always the latest ones.
+pub spec fn Fit.held(self) -> [Pair] { @history[@forgotten..] }
+
+// The different scores that are held, in order, each with its pairs.
 pub spec fn Fit.points(self) -> [Block] { points_of(@root.content) }
 
 // `pooled` is out of date while `is_stale`, so that pairs that are added together share one
@@ -93,41 +103,73 @@ spec fn has_one_more(after: [Block], before: [Block], pair: Pair) -> Bool {
     })
 }
 
-pub fn Fit.new() -> Fit {
-  claim result.points().is_empty() and result.history.is_empty()
+// `after` is `before` with `pair` no longer counted at its score, and nothing else changed.
+spec fn has_one_less(after: [Block], before: [Block], pair: Pair) -> Bool {
+  total_weight(after) == total_weight(before) - 1
+    and (every point in after {
+      any other in before { other.low == point.low }
+    })
+    and (every score: Score {
+      weight_at(after, score)
+        == weight_at(before, score) - (if score == pair.score { 1 } else { 0 })
+    })
+    and (every score: Score {
+      positives_at(after, score)
+        == positives_at(before, score) - (if score == pair.score { pair.outcome } else { 0 })
+    })
+}
 
-  Fit {}
+pub fn Fit.new(window: WindowSize? = none) -> Fit {
+  claim result.points().is_empty() and result.history.is_empty() and result.window == window
+
+  Fit { window }
 }
 
 pub fn Fit.add(edit self, more: [Pair]) {
-  claim @history == old @history + more
+  claim @history == old @history + more and @window == old @window
 
-  // Each pair is counted once, at its own score and with its own outcome.
+  // Only the pairs that no longer fit in the window are forgotten.
+  claim @forgotten == forgotten_within(@window, @accepted, old @forgotten)
+
+  // Each held pair is counted once, at its own score and with its own outcome.
   claim @accepted == old @accepted + more.size
-  claim every score: Score {
-    weight_at(@points(), score)
-      == weight_at((old self).points(), score) + more.count(pair => pair.score == score)
-  }
-
-  claim every score: Score {
-    positives_at(@points(), score)
-      == positives_at((old self).points(), score)
-        + more.sum(pair => if pair.score == score { pair.outcome } else { 0 })
-  }
+  claim are_counts_of(@points(), @held())
 
   for at, pair in more {
-    invariant are_counts_of(points_of(@root.content), @history + more[..at])
+    invariant are_counts_of(points_of(@root.content), @history[@forgotten..] + more[..at])
 
     @root.add(pair, -max_score, max_score)
   }
 
-  @root.refresh()
   @accepted += more.size
   @history = proof_only(@history + more)
+  if @window is some(size) {
+    for pair in more { @queue.push(pair) }
+    excess = max(@accepted - @forgotten - size, 0)
+    remove_oldest(edit @root, edit @queue, excess)
+    @forgotten += excess
+  }
+
+  @root.refresh()
+}
+
+// How many pairs are forgotten once the rest fit in `window`.
+pub spec fn forgotten_within(window: WindowSize?, accepted: Int, forgotten: Int) -> Int {
+  if window is some(size) { max(forgotten, accepted - size) } else { forgotten }
+}
+
+fn remove_oldest(edit root: Node, edit queue: PairQueue, count: Int) {
+  proved require 0 <= count <= queue.items().size
+  proved require are_counts_of(points_of(root.content), queue.items())
+  claim queue.items() == (old queue).items()[count..]
+  claim are_counts_of(points_of(root.content), queue.items())
+  claim total_weight(points_of(root.content)) == total_weight(points_of(old root.content)) - count
+
+  for _ in 0..count { root.remove(queue.pop()) }
 }
 
 pub fn Fit.snapshot(self) -> Snapshot {
-  claim result.accepted == @accepted
+  claim result.accepted == @accepted and result.held == @held().size and result.window == @window
   claim tallies(result.blocks) == fit_of(tallies(@points()))
 
   proof isotonic.fit_keeps_rules(tallies(@points()))
@@ -135,7 +177,7 @@ pub fn Fit.snapshot(self) -> Snapshot {
   // Without these steps, the search for the total gets lost among the claims about the history.
   proof weights_agree(@points())
   proof weights_agree(@root.pooled)
-  Snapshot(@accepted, @root.pooled)
+  Snapshot(@accepted, @root.pooled, @forgotten, @window)
 }
 
 fn new_leaf(take points: List<Block>) -> Node {
@@ -182,6 +224,43 @@ fn add_to_points(edit points: List<Block>, pair: Pair) {
     points[at] = points[at].merged_with(blocks.of_pair(pair))
   } else {
     points.insert(at, blocks.of_pair(pair))
+  }
+}
+
+// Gives back the memory that the pair took, so that a range that the scores have left costs
+// nothing.
+fn Node.remove(edit self, pair: Pair) {
+  claim has_one_less(points_of(@content), points_of(old @content), pair)
+
+  @is_stale = true
+  @pooled = []  // It may once have been much longer, and would keep that room.
+  match edit @content {
+    :leaf(points) => remove_from_points(edit points, pair)
+    :branch(pivot, below, above) => {
+      if pair.score < pivot { below.remove(pair) } else { above.remove(pair) }
+    }
+  }
+
+  // Waiting for half a leaf keeps one pair from splitting and joining the same points over and
+  // over.
+  if @content is :branch(_, below, above)
+      and below.content is :leaf(lower)
+      and above.content is :leaf(upper)
+      and lower.size + upper.size <= max_leaf_size / 2 {
+    @content = :leaf(lower + upper)
+  }
+}
+
+fn remove_from_points(edit points: List<Block>, pair: Pair) {
+  proved require are_points(points)
+  claim are_points(points) and has_one_less(points, old points, pair)
+
+  at = points.partition_point(point => point.low < pair.score)
+  if points[at] == blocks.of_pair(pair) {
+    points.remove(at)
+    points.shrink_to_fit()
+  } else {
+    points[at] = points[at].without(pair)
   }
 }
 

@@ -71,6 +71,55 @@ test "the fit is the model's over many leaves, and the tree stays shallow" {
   expect 3 <= fit.root.depth() <= 64
 }
 
+type SmallWindow = Int where 1 <= it <= 8
+
+test "a window's fit is the model's of the latest pairs" (
+  size: SmallWindow,
+  uploads: List<List<(FewScores, Outcome)>>,
+) {
+  var fit = Fit(size), stream = List<Pair>()
+  for upload in uploads {
+    stream.extend(upload.map(((score, outcome)) => Pair { score, outcome }))
+    fit.add(stream[fit.accepted..])
+
+    held = stream.last_items(size)
+    expect fit.snapshot()
+      == Snapshot(stream.size, model.fit_of(held), stream.size - held.size, size)
+  }
+}
+
+// Checks that no branch is left over from points that have gone, and returns the number of points.
+fn Node.expect_no_spare_branch(self) -> Int {
+  match @content {
+    :leaf(points) => points.size
+    :branch(_, below, above) => {
+      count = below.expect_no_spare_branch() + above.expect_no_spare_branch()
+      expect count > max_leaf_size / 2
+      count
+    }
+  }
+}
+
+test "a window's fit is the model's over many leaves, and the tree follows the scores" {
+  var rng = random.new(1), fit = Fit(200), stream = List<Pair>()
+  (first, gap) = each((-200, 1), (max_score - 1999, 1), (-(1 << 61), 1 << 51))
+  order = each(Order.all)
+  for count in 0..1500 {
+    rank = rng.below(100) + match order {
+      :rising => count
+      :falling => 1500 - count
+      :shuffled => count / 300 * 7 % 5 * 400  // The scores jump to another range now and then.
+    }
+
+    stream.push(Pair { score: first + rank * gap, outcome: rng.below(2) })
+    if rng.below(30) == 0 {
+      fit.add(stream[fit.accepted..])
+      expect fit.snapshot().blocks == model.fit_of(stream.last_items(200))
+      _ = fit.root.expect_no_spare_branch()
+    }
+  }
+}
+
 const test_memory = 1 << 30
 
 fn memory_in_use() -> Int {
@@ -105,5 +154,17 @@ test "an upload never makes the fit's memory jump, however its scores are spread
     }
 
     expect fit.snapshot().blocks.size == 1101
+  })
+}
+
+test "a full window takes no more memory as pairs pass through, even in new ranges" {
+  gap = each(0, 1, -1, 1 << 45)
+  tasks.isolated(limits: tasks.Limits { memory: test_memory }, () => {
+    var fit = Fit(1000)
+    before = memory_in_use()
+    for start in 0..20_000 by 500 {
+      fit.add(List.filled_by(500, i => Pair { score: (start + i) * gap, outcome: i % 2 }))
+      expect memory_in_use() - before < 200_000
+    }
   })
 }

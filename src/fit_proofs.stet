@@ -1,18 +1,18 @@
 part of fit
 
 // This is what makes the blocks the isotonic fit. Take any `rival` answers that never fall as the
-// score rises. Their squared error on the pairs is at least that of the blocks' exact means.
+// score rises. Their squared error on the held pairs is at least that of the blocks' exact means.
 pub proof fn has_least_squared_error(fit: Fit, rival: Answers, scale: Int) {
-  require least_squares.is_exact(scale, fit.accepted)
-  require every a in fit.history {
-    every b in fit.history {
+  require least_squares.is_exact(scale, fit.held().size)
+  require every a in fit.held() {
+    every b in fit.held() {
       if a.score < b.score { answer_for(rival, a.score) <= answer_for(rival, b.score) }
     }
   }
 
   spec own = tallies(fit.snapshot().blocks)
-  claim fit.history.sum(pair => squared_error(pair.outcome, mean_at(own, scale, pair.score), scale))
-    <= fit.history.sum(pair => squared_error(pair.outcome, answer_for(rival, pair.score), scale))
+  claim fit.held().sum(pair => squared_error(pair.outcome, mean_at(own, scale, pair.score), scale))
+    <= fit.held().sum(pair => squared_error(pair.outcome, answer_for(rival, pair.score), scale))
 
   points = tallies(fit.points())
   isotonic.fit_keeps_rules(points)
@@ -22,7 +22,7 @@ pub proof fn has_least_squared_error(fit: Fit, rival: Answers, scale: Int) {
   least_squares.answers_have_their_error(points, scale, rival)
   sum_by_points(
     fit.points(),
-    fit.history,
+    fit.held(),
     (score, outcome) => squared_error(outcome, answer_for(rival, score), scale),
   )
 
@@ -36,13 +36,13 @@ pub proof fn has_least_squared_error(fit: Fit, rival: Answers, scale: Int) {
   least_squares.fit_has_least_error(points, scale, rival)
 }
 
-// A block counts just the pairs whose scores are in its range. Since blocks don't overlap and their
-// weights sum to the number of pairs, that leaves no pair out.
+// A block counts just the held pairs whose scores are in its range. Since blocks don't overlap and
+// their weights sum to the number of pairs, that leaves no pair out.
 pub proof fn blocks_count_their_pairs(fit: Fit, block: Block) {
   require fit.snapshot().blocks.has(block)
-  claim block.weight == fit.history.count(pair => block.low <= pair.score <= block.high)
+  claim block.weight == fit.held().count(pair => block.low <= pair.score <= block.high)
   claim block.positives
-    == fit.history.sum(pair => if block.low <= pair.score <= block.high { pair.outcome } else { 0 })
+    == fit.held().sum(pair => if block.low <= pair.score <= block.high { pair.outcome } else { 0 })
 
   pooled = fit_of(tallies(fit.points()))
   isotonic.blocks_are_apart(pooled)
@@ -69,21 +69,32 @@ pub proof fn blocks_count_their_pairs(fit: Fit, block: Block) {
   }
 }
 
-// The same pairs give the same snapshot, in any order and however they're split into uploads.
+// The same held pairs give the same blocks, in any order and however they're split into uploads.
 pub proof fn order_is_ignored(a: Fit, b: Fit) {
-  require is_permutation(a.history, b.history)
-  claim a.snapshot() == b.snapshot()
+  require is_permutation(a.held(), b.held())
+  claim a.snapshot().blocks == b.snapshot().blocks
+  claim if a.accepted == b.accepted and a.window == b.window { a.snapshot() == b.snapshot() }
 
   counts_decide_points(a.points(), b.points())
+}
+
+// A forgotten pair leaves no trace. `fresh` stands for a new server that was sent only the pairs
+// that `fit` holds.
+pub proof fn forgotten_pairs_leave_no_trace(fit: Fit, fresh: Fit, score: Score) {
+  require fresh.window is none, fresh.history == fit.held()
+  claim fit.snapshot().blocks == fresh.snapshot().blocks
+  claim fit.snapshot().calibrate(score) == fresh.snapshot().calibrate(score)
+
+  order_is_ignored(fit, fresh)
 }
 
 // A sum over the pairs can be worked out from the blocks, if it treats a block's scores alike.
 proof fn sum_by_blocks(fit: Fit, f: fn(Int, Int) -> Int) {
   require isotonic.is_level(fit_of(tallies(fit.points())), f)
-  claim fit.history.sum(pair => f(pair.score, pair.outcome))
+  claim fit.held().sum(pair => f(pair.score, pair.outcome))
     == sum_over(fit_of(tallies(fit.points())), f)
 
-  sum_by_points(fit.points(), fit.history, f)
+  sum_by_points(fit.points(), fit.held(), f)
   isotonic.fit_keeps_sum(tallies(fit.points()), f)
 }
 
@@ -116,7 +127,7 @@ proof fn sum_at_one_score(all: [Pair], score: Int, f: fn(Int, Int) -> Int) {
 
 proof fn point_has_a_pair(fit: Fit, at: Int) {
   require 0 <= at < fit.points().size
-  claim any pair in fit.history { pair.score == fit.points()[at].low }
+  claim any pair in fit.held() { pair.score == fit.points()[at].low }
 
   prove weight_at(fit.points(), fit.points()[at].low) >= 1
 }

@@ -1,14 +1,26 @@
 // A finished fit, which is all that questions are answered from.
 import ./blocks { Block, Probability }
 import ./pairs { Score }
+import ./window { WindowSize }
 
-// The fit of the first `accepted` pairs.
-pub type Snapshot { pub readonly accepted: Int, pub readonly blocks: List<Block> }
-  claim is_whole(@accepted, @blocks)
+// The fit of the last `held` of the first `accepted` pairs.
+pub type Snapshot {
+  pub readonly accepted: Int,
+  pub readonly held: Int,
+  pub readonly window: WindowSize?,
+  pub readonly blocks: List<Block>,
+}
+  claim is_whole(@held, @blocks)
+  claim is_within(@window, @accepted, @held)
+
+// A window limits the pairs that are held, and without one they all are.
+pub spec fn is_within(window: WindowSize?, accepted: Int, held: Int) -> Bool {
+  if window is some(size) { held <= size and held <= accepted } else { held == accepted }
+}
 
 // The blocks are in order of score and don't overlap, their means rise, and no pair is missing.
-pub spec fn is_whole(accepted: Int, all: [Block]) -> Bool {
-  all.sum(block => block.weight) == accepted
+pub spec fn is_whole(held: Int, all: [Block]) -> Bool {
+  all.sum(block => block.weight) == held
     and (every block in all { block.low <= block.high })
     and every at in 1..all.size {
       all[at - 1].high < all[at].low
@@ -16,16 +28,22 @@ pub spec fn is_whole(accepted: Int, all: [Block]) -> Bool {
     }
 }
 
-pub fn Snapshot.new(accepted: Int, take all: List<Block>) -> Snapshot {
-  proved require is_whole(accepted, all)
+pub fn Snapshot.new(
+  accepted: Int,
+  take all: List<Block>,
+  forgotten: Int = 0,
+  window: WindowSize? = none,
+) -> Snapshot {
+  proved require is_whole(accepted - forgotten, all)
+  proved require is_within(window, accepted, accepted - forgotten)
 
-  Snapshot { accepted, blocks: all }
+  Snapshot { accepted, held: accepted - forgotten, window, blocks: all }
 }
 
 // Returns the mean of the last block that starts at or below `score`, or of the first block if they
-// all start above it. Returns none if there are no pairs yet.
+// all start above it. Returns none if no pairs are held.
 pub fn Snapshot.calibrate(self, score: Score) -> Probability? {
-  claim (result is none) == (@accepted == 0)
+  claim (result is none) == (@held == 0)
   claim if result is some(probability) { 0 <= probability <= 1 }
   claim every block in @blocks {
     if block.low <= score <= block.high { result == block.mean() }

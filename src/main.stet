@@ -1,4 +1,4 @@
-// calibrate --listen HOST:PORT
+// calibrate --listen HOST:PORT [--window SIZE]
 //
 // Keeps the isotonic fit of a stream of scores and outcomes, and turns raw scores into
 // probabilities. README.md describes the protocol.
@@ -10,10 +10,27 @@ import server/mailbox
 import ./fit
 import ./owner { Board, Published, Uploads }
 import ./talk
+import ./window { WindowSize }
 
-data Options is cli.Cli {
-  listen: net.Address,  // where clients connect
+// An Int option would also take a sign, which a size mustn't have.
+data WindowOption { size: WindowSize }
+
+WindowOption is Shown {
+  fn text(self) -> Text { "{@size}" }
 }
+
+WindowOption is FromText {
+  misfit = "must be a number from 1 to 1000000000"
+
+  fn read(text: Str) -> WindowOption? { WindowOption { size: try window.parse_size(text) } }
+}
+
+data Options {
+  listen: net.Address,    // where clients connect
+  window: WindowOption?,  // hold only this many of the latest pairs
+}
+
+Options is cli.Cli { window as "--window SIZE" }
 
 // Only `accept` changes the fit or publishes it, so its claims cover every upload and snapshot.
 claim never uses fit.Fit.add except [owner.accept]
@@ -21,8 +38,9 @@ claim never uses Published.publish except [owner.accept]
 
 // The exit code is 2 for a bad option, and 1 for any other failure.
 fn main() {
-  Options { listen: address } = cli.read<Options>("calibrate")
-  with Uploads = mailbox.new(), Published = Board {} {
+  options = cli.read<Options>("calibrate")
+  (address, window_size) = (options.listen, options.window?.size)
+  with Uploads = mailbox.new(), Published = Board(window_size) {
     has_listened = listener.serve(
       address.host,
       address.port,
@@ -30,7 +48,7 @@ fn main() {
       port => Console.line("listening on {address.line_with_port(port)}"),
       connection => talk.handle_connection(edit connection),
       talk.send_goodbye,
-      background: owner.run,
+      background: () => owner.run(window_size),
     )
     if not has_listened { tasks.quit(1) }
   }

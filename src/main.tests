@@ -13,6 +13,10 @@ fn with_server(scenario: fn()) {
   scenarios.run(main, settings: ["--listen", "127.0.0.1:8090"], scenario)
 }
 
+fn with_window(size: Int, scenario: fn()) {
+  scenarios.run(main, settings: ["--listen", "127.0.0.1:8090", "--window", "{size}"], scenario)
+}
+
 // Sends text on the named connection, which stays open, and returns what arrives within a second.
 fn send(connection: Str, text: Str) -> Text {
   write_bytes(connection, text, 1s).bytes().utf8_lossy()
@@ -101,6 +105,30 @@ test "an upload that's refused for memory leaves no trace once there's room agai
     runtime.simulate_memory_shortage(false)
     expect send("a", "ADD 2 1\nBLOCKS\n").lines()
       == ["OK 2", "OK 2 2", "1 1 1 0 0.000000000", "2 2 1 1 1.000000000"]
+  })
+}
+
+test "a window holds the latest pairs, and the count goes on" with scenarios {
+  with_window(4, () => {
+    expect send("a", "ADD 0.1 0 0.4 1 0.6 0 0.9 1\nADD 0.7 0\n") == "OK 4\nOK 5\n"
+    expect send("a", "BLOCKS\n").lines()
+      == ["OK 5 2", "0.4 0.7 3 1 0.333333333", "0.9 0.9 1 1 1.000000000"]
+    expect send("a", "QUERY 0.1\n") == "OK 5 0.333333333\n"
+
+    // This line is longer than the window.
+    expect send("a", "ADD 9 0 8 1 1 0 2 0 3 1 4 1\nBLOCKS\n").lines()
+      == ["OK 11", "OK 11 2", "1 2 2 0 0.000000000", "3 4 2 2 1.000000000"]
+  })
+}
+
+test "a refused upload forgets nothing" with scenarios {
+  with_window(2, () => {
+    expect send("a", "ADD 1 0 2 1\nADD 3 0 4 2\n") == "OK 2\nERR bad_outcome\n"
+    runtime.simulate_memory_shortage(true)
+    expect send("a", "ADD 3 0\n") == "ERR full\n"
+
+    runtime.simulate_memory_shortage(false)
+    expect send("a", "ADD 5 1\nBLOCKS\n") == "OK 3\nOK 3 1\n2 5 2 2 1.000000000\n"
   })
 }
 
@@ -381,5 +409,14 @@ test "a server that can't start says so in its exit code" with scenarios {
   with_server(() => {
     expect run_command("--listen nowhere").exit_code == 2
     expect run_command("--listen 127.0.0.1:8090").exit_code == 1  // The port is taken.
+  })
+}
+
+test "a window that isn't digits from 1 to a billion is a bad option" with scenarios {
+  scenarios.run(main, autostart: false, () => {
+    size = each("0", "ten", "1000000001", "+5", "-5", "1.5", "1_000", "''", "")
+    earlier_listens = Net.listen.calls.size  // The scene has its own.
+    expect run_command("--listen 127.0.0.1:8090 --window {size}").exit_code == 2
+    expect Net.listen.calls.size == earlier_listens
   })
 }

@@ -6,6 +6,7 @@ import server/mailbox
 import ./fit { Fit }
 import ./pairs { Pair }
 import ./snapshot { Snapshot }
+import ./window { WindowSize }
 
 const pairs_per_turn = 100  // about a millisecond of work on a large fit
 
@@ -15,17 +16,21 @@ pub type Receipt = accepted(Int) | full
 pub shared port Uploads = mailbox.Mailbox<List<Pair>, Receipt>
 pub shared port Published = Board { latest, publish }
 
-pub data Board { snapshot: Frozen<Snapshot> = Frozen.of(Snapshot(0, [])) }
+pub data Board { snapshot: Frozen<Snapshot> }
+
+pub fn Board.new(window: WindowSize? = none) -> Board {
+  Board { snapshot: Frozen.of(Snapshot(0, [], window: window)) }
+}
 
 pub fn Board.latest(self) -> Frozen<Snapshot> { @snapshot }
 
 pub fn Board.publish(edit self, take snapshot: Frozen<Snapshot>) { @snapshot = snapshot }
 
 // Serves `Uploads` until it's canceled.
-pub fn run() {
+pub fn run(window: WindowSize?) {
   claim Fit.new.calls.size == 1  // The fit never starts again.
 
-  var fit = Fit()
+  var fit = Fit(window)
   mailbox.serve(Uploads, upload => accept(edit fit, upload))
 }
 

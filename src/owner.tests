@@ -3,7 +3,7 @@ import runtime
 import sim
 import ./model
 
-with Uploads = mailbox.new(), Published = Board {}
+with Uploads = mailbox.new(), Published = Board()
 
 type Step = upload(List<Pair>) | look
 type Seen = receipt(Receipt) | snapshot(Snapshot)
@@ -29,7 +29,7 @@ fn run_callers() -> List<Call<Step, Seen>> {
     () => tasks.map_index(3, _ => {
       List.filled_by(4, _ => concurrency_check.call_or_unknown(any_step(), pace, take_step))
     }),
-    run,
+    () => run(none),
   )
   concurrency_check.merge(calls)
 }
@@ -73,7 +73,10 @@ test "an upload that takes several turns is published whole" {
   always(
     () => Published.latest().accepted % size == 0,
     () => {
-      _ = tasks.cancel_when(() => tasks.map_index(2, _ => take_step(:upload(upload))), run)
+      _ = tasks.cancel_when(
+        () => tasks.map_index(2, _ => take_step(:upload(upload))),
+        () => run(none),
+      )
     },
   )
   expect Published.latest().blocks == model.fit_of(upload + upload)

@@ -110,14 +110,22 @@ test "an upload that's refused for memory leaves no trace once there's room agai
 
 test "a window holds the latest pairs, and the count goes on" with scenarios {
   with_window(4, () => {
+    expect send("a", "WINDOW\n") == "OK 0 0 4\n"
     expect send("a", "ADD 0.1 0 0.4 1 0.6 0 0.9 1\nADD 0.7 0\n") == "OK 4\nOK 5\n"
     expect send("a", "BLOCKS\n").lines()
       == ["OK 5 2", "0.4 0.7 3 1 0.333333333", "0.9 0.9 1 1 1.000000000"]
-    expect send("a", "QUERY 0.1\n") == "OK 5 0.333333333\n"
+    expect send("a", "QUERY 0.1\nWINDOW\n") == "OK 5 0.333333333\nOK 5 4 4\n"
 
     // This line is longer than the window.
     expect send("a", "ADD 9 0 8 1 1 0 2 0 3 1 4 1\nBLOCKS\n").lines()
       == ["OK 11", "OK 11 2", "1 2 2 0 0.000000000", "3 4 2 2 1.000000000"]
+  })
+}
+
+test "a server without a window says so, and the connection goes on" with scenarios {
+  with_server(() => {
+    expect send("a", "WINDOW\nWINDOW x\n") == "ERR no_window\nERR bad_arguments\n"
+    expect send("a", "ADD 0.5 1\n") == "OK 1\n"
   })
 }
 

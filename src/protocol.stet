@@ -1,11 +1,19 @@
 // The protocol's requests and replies, as text. README.md describes them.
 import ./blocks { Block }
 import ./pairs { Outcome, Pair, Score }
+import ./window { WindowReport }
 
-pub type Request = add(List<Pair>) | query(List<Score>) | blocks
+pub type Request = add(List<Pair>) | query(List<Score>) | blocks | window
 
 // The client is sent `ERR` and the case's name.
-pub type Refusal = unknown_command | bad_arguments | bad_score | bad_outcome | no_data | full
+pub type Refusal =
+  | unknown_command
+  | bad_arguments
+  | bad_score
+  | bad_outcome
+  | no_data
+  | full
+  | no_window
 
 spec fn is_score(word: [u8], score: Score) -> Bool {
   word.utf8() is some(text) and pairs.parse_score(text) == score
@@ -34,6 +42,10 @@ pub fn parse_request(line: [u8]) -> Request fails Refusal {
     line.word_list().size == 1 and line.word_list()[0] == "BLOCKS"
   }
 
+  claim if succeeds and result is :window {
+    line.word_list().size == 1 and line.word_list()[0] == "WINDOW"
+  }
+
   var words = (line.utf8() else fail Refusal.unknown_command).words()
   command = words.next() else fail Refusal.unknown_command
   match command {
@@ -55,6 +67,7 @@ pub fn parse_request(line: [u8]) -> Request fails Refusal {
       :query(scores)
     }
     "BLOCKS" => if words.next() is none { :blocks } else { fail Refusal.bad_arguments }
+    "WINDOW" => if words.next() is none { :window } else { fail Refusal.bad_arguments }
     else => fail Refusal.unknown_command
   }
 }
@@ -74,6 +87,10 @@ fn parse_outcome(word: Str) -> Outcome fails Refusal {
 pub fn block_line(block: Block) -> Text {
   scores = "{pairs.score_text(block.low)} {pairs.score_text(block.high)}"
   "{scores} {block.weight} {block.positives} {block.mean()}\n"
+}
+
+pub fn window_line(report: WindowReport) -> Text {
+  "OK {report.accepted} {report.held} {report.size}\n"
 }
 
 pub fn refusal_line(refusal: Refusal) -> Text { "ERR {refusal.name}\n" }

@@ -1,7 +1,7 @@
 // A finished fit, which is all that questions are answered from.
 import ./blocks { Block, Probability }
 import ./pairs { Score }
-import ./window { WindowSize }
+import ./window { WindowReport, WindowSize }
 
 // The fit of the last `held` of the first `accepted` pairs.
 pub type Snapshot {
@@ -38,6 +38,16 @@ pub fn Snapshot.new(
   proved require is_within(window, accepted, accepted - forgotten)
 
   Snapshot { accepted, held: accepted - forgotten, window, blocks: all }
+}
+
+// Returns none if the server has no window.
+pub fn Snapshot.window_report(self) -> WindowReport? {
+  claim (result is none) == (@window is none)
+  claim if result is some(report) {
+    report.held == @blocks.sum(block => block.weight) and report.held <= report.size
+  }
+
+  WindowReport { accepted: @accepted, held: @held, size: try @window }
 }
 
 // Returns the mean of the last block that starts at or below `score`, or of the first block if they

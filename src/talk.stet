@@ -19,7 +19,8 @@ pub const options: listener.Options = listener.Options {
 
 spec fn are_answers_flushed() -> Bool {
   (after send_answers(_, _) returned _ { listener.Connection.flush returned _ })
-    and after send_blocks(_) returned _ { listener.Connection.flush returned _ }
+    and (after send_blocks(_) returned _ { listener.Connection.flush returned _ })
+    and after send_window(_) returned _ { listener.Connection.flush returned _ }
 }
 
 pub fn handle_connection(edit connection: listener.Connection) {
@@ -50,6 +51,7 @@ pub fn handle_connection(edit connection: listener.Connection) {
       :add(pairs) => connection.send(upload(pairs))
       :query(scores) => send_answers(edit connection, scores)
       :blocks => send_blocks(edit connection)
+      :window => send_window(edit connection)
     }
   }
 }
@@ -98,6 +100,14 @@ fn send_blocks(edit connection: listener.Connection) {
   }
 
   connection.send(reply)
+}
+
+fn send_window(edit connection: listener.Connection) {
+  claim Published.latest.calls.size == 1  // The whole reply comes from one snapshot.
+
+  snapshot = Published.latest()
+  report = snapshot.window_report() else return connection.send(protocol.refusal_line(:no_window))
+  connection.send(protocol.window_line(report))
 }
 
 // A long reply goes out in parts, so that a client that reads slowly holds little memory. The fit

@@ -6,7 +6,7 @@ import ./snapshot { Snapshot }
 // Work takes no time in a scene, so an owner that never starts stands for one that's busy with
 // other clients' uploads.
 fn serve_with_busy_owner() -> u8 {
-  snapshot = Snapshot(1, [Block { low: 0, high: 0, weight: 1, positives: 1 }])
+  snapshot = Snapshot(1, [Block { low: 0, high: 0, weight: 1, positives: 1 }], window: 5)
   with Uploads = mailbox.new(), Published = Board { snapshot: Frozen.of(snapshot) } {
     _ = listener.serve(
       "127.0.0.1",
@@ -22,8 +22,11 @@ fn serve_with_busy_owner() -> u8 {
 }
 
 test "an answer doesn't wait for an upload that was sent after its question" with scenarios {
-  (question, answer) =
-    each(("QUERY 0\n", "OK 1 1.000000000\n"), ("BLOCKS\n", "OK 1 1\n0 0 1 1 1.000000000\n"))
+  (question, answer) = each(
+    ("QUERY 0\n", "OK 1 1.000000000\n"),
+    ("BLOCKS\n", "OK 1 1\n0 0 1 1 1.000000000\n"),
+    ("WINDOW\n", "OK 1 1 5\n"),
+  )
   scenarios.run(serve_with_busy_owner, () => {
     expect write_bytes("a", "{question}ADD 1 1\n", 1s).bytes().utf8_lossy() == answer
   })

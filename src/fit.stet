@@ -153,6 +153,25 @@ pub fn Fit.add(edit self, more: [Pair]) {
   @root.refresh()
 }
 
+// Forgets the `count` oldest of the held pairs.
+pub fn Fit.forget(edit self, count: Int) {
+  proved require @window is not none and 0 <= count <= @accepted - @forgotten
+  claim @forgotten == old @forgotten + count
+  claim @history == old @history and @window == old @window
+
+  remove_oldest(edit @root, edit @queue, count)
+  @forgotten += count
+  @root.refresh()
+}
+
+// The pairs that won't fit have to be forgotten first, which may take many turns.
+pub fn Fit.resize(edit self, size: WindowSize) {
+  proved require @window is not none and @accepted - @forgotten <= size
+  claim @window == size and @history == old @history and @forgotten == old @forgotten
+
+  @window = size
+}
+
 // How many pairs are forgotten once the rest fit in `window`.
 pub spec fn forgotten_within(window: WindowSize?, accepted: Int, forgotten: Int) -> Int {
   if window is some(size) { max(forgotten, accepted - size) } else { forgotten }

@@ -118,6 +118,12 @@ test "a window's fit is the model's over many leaves, and the tree follows the s
       _ = fit.root.expect_no_spare_branch()
     }
   }
+
+  while fit.forgotten < fit.accepted {
+    fit.forget(min(1 + rng.below(20), fit.accepted - fit.forgotten))
+    expect fit.snapshot().blocks == model.fit_of(stream[fit.forgotten..fit.accepted])
+    _ = fit.root.expect_no_spare_branch()
+  }
 }
 
 const test_memory = 1 << 30

@@ -8,7 +8,7 @@ import tasks
 import server/listener
 import server/mailbox
 import ./fit
-import ./owner { Board, Published, Uploads }
+import ./owner { Board, Changes, Published }
 import ./talk
 import ./window { WindowSize }
 
@@ -32,15 +32,17 @@ data Options {
 
 Options is cli.Cli { window as "--window SIZE" }
 
-// Only `accept` changes the fit or publishes it, so its claims cover every upload and snapshot.
+// Only these three change the fit or publish it, so their claims cover every change and snapshot.
 claim never uses fit.Fit.add except [owner.accept]
-claim never uses Published.publish except [owner.accept]
+claim never uses fit.Fit.forget except [owner.resize, owner.forget]
+claim never uses fit.Fit.resize except [owner.resize, owner.forget]
+claim never uses Published.publish except [owner.accept, owner.resize, owner.forget]
 
 // The exit code is 2 for a bad option, and 1 for any other failure.
 fn main() {
   options = cli.read<Options>("calibrate")
   (address, window_size) = (options.listen, options.window?.size)
-  with Uploads = mailbox.new(), Published = Board(window_size) {
+  with Changes = mailbox.new(), Published = Board(window_size) {
     has_listened = listener.serve(
       address.host,
       address.port,

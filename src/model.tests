@@ -2,7 +2,9 @@
 // server. From the lowest score left, it takes the longest run of scores that has the least mean,
 // which traces the greatest convex minorant of the running totals.
 import ./blocks { Block }
+import ./owner { Change, Receipt }
 import ./pairs { Pair }
+import ./window { WindowReport, WindowSize }
 
 pub fn fit_of(all: [Pair]) -> List<Block> {
   sorted = all.sorted_by(pair => pair.score)
@@ -31,4 +33,31 @@ pub fn answer(fit: [Block], score: Int) -> Text {
   block = fit.last_where(each_block => each_block.low <= score) else fit[0]
   billionths = (2_000_000_000 * block.positives + block.weight) / (2 * block.weight)
   "{billionths / 1_000_000_000}.{(billionths % 1_000_000_000).zero_pad(9)}"
+}
+
+// A server that takes one change at a time. Each held pair has its number beside it.
+pub data Server { window: WindowSize? = none, accepted: Int = 0, held: List<(Int, Pair)> = [] }
+
+pub fn Server.held_pairs(self) -> List<Pair> { @held.map(((_, pair)) => pair) }
+
+pub fn Server.apply(edit self, change: Change) -> Receipt {
+  if change is not :upload(_) and @window is none { return :no_window }
+  match change {
+    :upload(all) => for pair in all {
+      @accepted += 1
+      @held.push((@accepted, pair))
+    }
+    :resize(size) => @window = size
+    :forget(last) if last > @accepted => return :too_far
+    :forget(last) => @held.retain(((number, _)) => number > last)
+  }
+
+  if @window is some(size) {
+    while @held.size > size { @held.remove(0) }
+    if change is not :upload(_) {
+      return :window(WindowReport { accepted: @accepted, held: @held.size, size })
+    }
+  }
+
+  :accepted(@accepted)
 }

@@ -1,19 +1,27 @@
-// The one task that holds the fit. Connections send it their uploads, and it applies them in order
+// The one task that holds the fit. Connections send it their changes, and it applies them in order
 // of arrival. Questions don't wait for it: they read the last snapshot that it published.
 import tasks
 import server/config
 import server/mailbox
-import ./fit { Fit }
+import ./fit { Fit, forgotten_within }
 import ./pairs { Pair }
 import ./snapshot { Snapshot }
-import ./window { WindowSize }
+import ./window { WindowReport, WindowSize }
 
 const pairs_per_turn = 100  // about a millisecond of work on a large fit
 
-// `accepted` has the number of pairs that the server has accepted, up to the end of this upload.
-pub type Receipt = accepted(Int) | full
+// `forget` has the number of the last pair to forget, counted from 1.
+pub type Change = upload(List<Pair>) | resize(WindowSize) | forget(u64)
 
-pub shared port Uploads = mailbox.Mailbox<List<Pair>, Receipt>
+pub type Receipt =
+  | accepted(Int)  // the number of pairs that the server has accepted, up to the end of this upload
+  | full
+  | window(WindowReport)
+  | no_window
+  | too_far
+  | stopped  // The owner was canceled partway, and has ended without publishing the change.
+
+pub shared port Changes = mailbox.Mailbox<Change, Receipt>
 pub shared port Published = Board { latest, publish }
 
 pub data Board { snapshot: Frozen<Snapshot> }
@@ -26,12 +34,20 @@ pub fn Board.latest(self) -> Frozen<Snapshot> { @snapshot }
 
 pub fn Board.publish(edit self, take snapshot: Frozen<Snapshot>) { @snapshot = snapshot }
 
-// Serves `Uploads` until it's canceled.
+// Serves `Changes` until it's canceled.
 pub fn run(window: WindowSize?) {
   claim Fit.new.calls.size == 1  // The fit never starts again.
 
   var fit = Fit(window)
-  mailbox.serve(Uploads, upload => accept(edit fit, upload))
+  mailbox.serve(Changes, change => apply(edit fit, change))
+}
+
+fn apply(edit fit: Fit, change: Change) -> Receipt {
+  match change {
+    :upload(pairs) => accept(edit fit, pairs)
+    :resize(size) => resize(edit fit, size)
+    :forget(last) => forget(edit fit, last)
+  }
 }
 
 fn accept(edit fit: Fit, upload: [Pair]) -> Receipt {
@@ -47,10 +63,17 @@ fn accept(edit fit: Fit, upload: [Pair]) -> Receipt {
   }
 
   claim every Published.publish(snapshot) returned _ { snapshot.value == fit.snapshot() }
+  claim result is :full | :accepted(_)
+
+  // It forgets just the pairs that no longer fit in the window.
+  claim fit.window == (old fit).window
+  claim fit.forgotten == forgotten_within(fit.window, fit.accepted, (old fit).forgotten)
 
   if not config.has_memory_for_growth() { return :full }
   for some_pairs in upload.chunks(pairs_per_turn) {
     invariant fit.history + _rest.remaining().flat_map(chunk => chunk) == (old fit).history + upload
+    invariant fit.window == (old fit).window
+    invariant fit.forgotten == forgotten_within(fit.window, fit.accepted, (old fit).forgotten)
 
     fit.add(some_pairs)
 
@@ -62,3 +85,77 @@ fn accept(edit fit: Fit, upload: [Pair]) -> Receipt {
   Published.publish(Frozen.of(fit.snapshot()))
   :accepted(fit.accepted)
 }
+
+fn resize(edit fit: Fit, size: WindowSize) -> Receipt {
+  claim (result is :no_window) == ((old fit).window is none)
+  claim result is :window(_) | :no_window | :stopped
+  claim if result is :no_window { identical(fit, old fit) }
+  claim is_published_as(result, fit) and fit.history == (old fit).history
+
+  // A smaller window forgets just what doesn't fit, and a larger one brings nothing back.
+  claim if result is :window(_) {
+    fit.window == size and fit.forgotten == max((old fit).forgotten, fit.accepted - size)
+  }
+
+  if fit.window is none { return :no_window }
+  trim(edit fit, fit.accepted - size, size)
+}
+
+fn forget(edit fit: Fit, last: u64) -> Receipt {
+  claim (result is :no_window) == ((old fit).window is none)
+  claim (result is :too_far) == ((old fit).window is not none and last > (old fit).accepted)
+  claim result is :window(_) | :no_window | :too_far | :stopped
+  claim if result is :no_window | :too_far { identical(fit, old fit) }
+  claim is_published_as(result, fit) and fit.history == (old fit).history
+
+  claim if result is :window(_) {
+    fit.window == (old fit).window and fit.forgotten == max((old fit).forgotten, Int(last))
+  }
+
+  size = fit.window else return :no_window
+  if last > fit.accepted { return :too_far }
+  trim(edit fit, Int(last), size)
+}
+
+// A report describes the finished `fit`, which has been published, and no other has. With any other
+// receipt, nothing was published.
+spec fn is_published_as(receipt: Receipt, fit: Fit) -> Bool {
+  if receipt is :window(report) {
+    report.accepted == fit.history.size
+      and report.held == fit.held().size
+      and report.size == fit.window
+      and Published.publish called
+      and every Published.publish(snapshot) returned _ { snapshot.value == fit.snapshot() }
+  } else {
+    Published.publish never called
+  }
+}
+
+// Forgets the pairs numbered `last` or lower, and leaves the window with `size`.
+fn trim(edit fit: Fit, last: Int, size: WindowSize) -> Receipt {
+  proved require fit.window is not none and last <= fit.accepted
+  proved require fit.accepted - max(fit.forgotten, last) <= size
+  claim result is :window(_) | :stopped
+  claim (result is :stopped) == (let_others_run returned false)
+  claim is_published_as(result, fit) and fit.history == (old fit).history
+  claim if result is :window(_) {
+    fit.window == size and fit.forgotten == max((old fit).forgotten, last)
+  }
+
+  while fit.forgotten < last {
+    invariant fit.history == (old fit).history and fit.window is not none
+    invariant (old fit).forgotten <= fit.forgotten <= max((old fit).forgotten, last)
+
+    fit.forget(min(last - fit.forgotten, pairs_per_turn))
+
+    // Questions get their turn here. Unlike an upload, this could outlast a shutdown by minutes.
+    if not let_others_run() { return :stopped }
+  }
+
+  fit.resize(size)
+  Published.publish(Frozen.of(fit.snapshot()))
+  :window(WindowReport { accepted: fit.accepted, held: fit.accepted - fit.forgotten, size })
+}
+
+// Returns false if the owner has been canceled. A claim can't name `tasks.yield_now` itself.
+fn let_others_run() -> Bool { tasks.yield_now() }

@@ -3,33 +3,39 @@ import runtime
 import sim
 import ./model
 
-with Uploads = mailbox.new(), Published = Board()
+with Changes = mailbox.new(), Published = Board()
 
-type Step = upload(List<Pair>) | look
+type Step = change(Change) | look
 type Seen = receipt(Receipt) | snapshot(Snapshot)
 
 // Few scores, so that most uploads merge or split a block.
-fn any_step() -> Step {
+fn any_step(window: WindowSize?) -> Step {
   if Sim.below(3) == 0 { return :look }
+  if window is not none and Sim.below(3) == 0 {
+    return :change(
+      if Sim.below(2) == 0 { :resize(1 + Sim.below(6)) } else { :forget(u64(Sim.below(9))) }
+    )
+  }
+
   size = 1 + Sim.below(3)
-  :upload(List.filled_by(size, _ => Pair { score: Sim.below(6), outcome: Sim.below(2) }))
+  :change(:upload(List.filled_by(size, _ => Pair { score: Sim.below(6), outcome: Sim.below(2) })))
 }
 
 fn take_step(step: Step) -> Seen? {
   match step {
-    :upload(pairs) => :receipt(mailbox.call(Uploads, pairs) catch _ { return none })
+    :change(change) => :receipt(mailbox.call(Changes, change) catch _ { return none })
     :look => :snapshot(Published.latest().value)
   }
 }
 
 // Runs three callers against the owner. They give up on some calls, as a connection that ends does.
-fn run_callers() -> List<Call<Step, Seen>> {
+fn run_callers(window: WindowSize?) -> List<Call<Step, Seen>> {
   pace = Timing { gaps: [0s, 0s, 1ms], cancel_one_in: 8, cancel_within: 1ms }
   calls = tasks.cancel_when(
     () => tasks.map_index(3, _ => {
-      List.filled_by(4, _ => concurrency_check.call_or_unknown(any_step(), pace, take_step))
+      List.filled_by(4, _ => concurrency_check.call_or_unknown(any_step(window), pace, take_step))
     }),
-    () => run(none),
+    () => run(window),
   )
   concurrency_check.merge(calls)
 }
@@ -42,28 +48,43 @@ fn is_published_fit_whole() -> Bool {
     if below.positives * above.weight > above.positives * below.weight { return false }
   }
 
-  snapshot.blocks.sum(block => block.weight) == snapshot.accepted
+  snapshot.blocks.sum(block => block.weight) == snapshot.held
+    and if snapshot.window is some(size) {
+      snapshot.held <= size
+    } else {
+      snapshot.held == snapshot.accepted
+    }
 }
 
 test "at every step, the published means rise and the weights add up" {
-  _ = simulate(() => always(is_published_fit_whole, run_callers))
+  _ = simulate(() => always(is_published_fit_whole, () => run_callers(none)))
 }
 
-fn fits(edit accepted: List<Pair>, call: Call<Step, Seen>) -> Bool {
+test "they do with a window too, and it's never overfull" with Published = Board(4) {
+  _ = simulate(() => always(is_published_fit_whole, () => run_callers(4)))
+}
+
+fn fits(edit server: model.Server, call: Call<Step, Seen>) -> Bool {
   match call.request {
-    :upload(pairs) => {
-      accepted.extend(pairs)
-      call.result == :receipt(:accepted(accepted.size))
-    }
+    :change(change) => call.result == :receipt(server.apply(change))
     :look => {
-      call.result == :snapshot(Snapshot(accepted.size, model.fit_of(accepted)))
+      (accepted, held) = (server.accepted, server.held_pairs())
+      expected = Snapshot(accepted, model.fit_of(held), accepted - held.size, server.window)
+      call.result == :snapshot(expected)
     }
   }
 }
 
 test "receipts and snapshots fit one order of the calls, though some callers give up" {
   simulate(() => {
-    expect concurrency_check.find_violation(List<Pair>(), run_callers(), fits) is none
+    expect concurrency_check.find_violation(model.Server {}, run_callers(none), fits) is none
+  })
+}
+
+test "they do when the callers also resize and forget" with Published = Board(4) {
+  simulate(() => {
+    server = model.Server { window: 4 }
+    expect concurrency_check.find_violation(server, run_callers(4), fits) is none
   })
 }
 
@@ -74,7 +95,7 @@ test "an upload that takes several turns is published whole" {
     () => Published.latest().accepted % size == 0,
     () => {
       _ = tasks.cancel_when(
-        () => tasks.map_index(2, _ => take_step(:upload(upload))),
+        () => tasks.map_index(2, _ => take_step(:change(:upload(upload)))),
         () => run(none),
       )
     },
@@ -121,4 +142,59 @@ test "other tasks get a turn during a large upload, and see none of it" {
   )
   expect 9 <= turns < 1000
   expect Published.latest().accepted == 1000
+}
+
+fn numbered_pairs(count: Int) -> List<Pair> {
+  List.filled_by(count, i => Pair { score: i, outcome: i % 2 })
+}
+
+test "other tasks get a turn while many pairs are dropped, and see none of it" {
+  (change, accepted) = each(
+    (Change.resize(10), 1000),
+    (Change.forget(990), 1000),
+    (Change.upload(numbered_pairs(1000)), 2000),
+  )
+
+  var fit = Fit(1000)
+  _ = accept(edit fit, numbered_pairs(1000))
+  before = Published.latest()
+  tasks.all(
+    () => { _ = apply(edit fit, change) },
+    () => {
+      var turns = 0
+      while Published.latest().value == before.value and turns < 1000 {
+        turns += 1
+        _ = tasks.yield_now()
+      }
+
+      expect 9 <= turns < 1000
+      expect Published.latest().accepted == accepted
+      expect Published.latest().held == if change is :upload(_) { 1000 } else { 10 }
+    },
+  )
+}
+
+test "an owner that's canceled while it drops pairs ends, and publishes nothing more" {
+  change = each(Change.resize(1), Change.forget(2000))
+  tasks.cancel_when(
+    () => {
+      _ = take_step(:change(:upload(numbered_pairs(2000))))
+      for _ in 0..10 { _ = tasks.yield_now() }
+    },
+    () => tasks.all(
+      () => run(2000),
+      () => {
+        while Published.latest().accepted == 0 { _ = tasks.yield_now() }
+
+        // These callers are still waiting when the owner is canceled.
+        seen = tasks.uncanceled(
+          5s,
+          () => tasks.map([change, :upload(numbered_pairs(1))], next => take_step(:change(next))),
+        )
+        expect seen == [some(:receipt(:stopped)), none]
+      },
+    ),
+  )
+
+  expect Published.latest().value == Snapshot(2000, model.fit_of(numbered_pairs(2000)), 0, 2000)
 }

@@ -14,6 +14,7 @@ pub type Refusal =
   | no_data
   | full
   | no_window
+  | too_far
 
 spec fn is_score(word: [u8], score: Score) -> Bool {
   word.utf8() is some(text) and pairs.parse_score(text) == score

@@ -3,8 +3,8 @@ import net
 import tasks
 import server/listener
 import server/mailbox
-import ./owner { Published, Receipt, Uploads }
-import ./pairs { Pair, Score }
+import ./owner { Change, Changes, Published, Receipt }
+import ./pairs { Score }
 import ./protocol
 
 const max_line_size = 65_536
@@ -25,7 +25,7 @@ spec fn are_answers_flushed() -> Bool {
 
 pub fn handle_connection(edit connection: listener.Connection) {
   // No finished answer is held back during a wait for the owner, who may have a long queue.
-  claim before mailbox.call<List<Pair>, Receipt>(_, _, _) { are_answers_flushed() }
+  claim before mailbox.call<Change, Receipt>(_, _, _) { are_answers_flushed() }
 
   var holds_answer = false
   loop {
@@ -48,7 +48,7 @@ pub fn handle_connection(edit connection: listener.Connection) {
     holds_answer = not is_upload
 
     match take request {
-      :add(pairs) => connection.send(upload(pairs))
+      :add(pairs) => connection.send(submit(:upload(pairs)))
       :query(scores) => send_answers(edit connection, scores)
       :blocks => send_blocks(edit connection)
       :window => send_window(edit connection)
@@ -56,21 +56,32 @@ pub fn handle_connection(edit connection: listener.Connection) {
   }
 }
 
-fn upload(take pairs: List<Pair>) -> Text {
-  // The pairs are handed over just once, and the client is told only what the owner said of them.
+fn submit(take change: Change) -> Text {
+  // The change is handed over just once, and the client is told only what the owner said of it.
   claim mailbox.call.calls.size == 1
-  claim before mailbox.call<List<Pair>, Receipt>(_, request, _) { request == old pairs }
+  claim before mailbox.call<Change, Receipt>(_, request, _) { request == old change }
   claim if succeeds {
-    any mailbox.call<List<Pair>, Receipt>(_, _, _) returned receipt {
-      result == if receipt is :accepted(total) { "OK {total}\n" } else { "ERR full\n" }
+    any mailbox.call<Change, Receipt>(_, _, _) returned receipt {
+      match receipt {
+        :accepted(total) => result == "OK {total}\n"
+        :full => result == "ERR full\n"
+        :window(report) => result == "OK {report.accepted} {report.held} {report.size}\n"
+        :no_window => result == "ERR no_window\n"
+        :too_far => result == "ERR too_far\n"
+        :stopped => false
+      }
     }
   }
 
-  // If the owner doesn't answer, the pairs may or may not be in, so no reply would be true.
-  receipt = mailbox.call(Uploads, pairs) catch _ { fail listener.EndReason.aborted }
+  // If the owner doesn't answer, the change may or may not be made, so no reply would be true.
+  receipt = mailbox.call(Changes, change) catch _ { fail listener.EndReason.aborted }
   match receipt {
     :accepted(total) => "OK {total}\n"
     :full => protocol.refusal_line(:full)
+    :window(report) => protocol.window_line(report)
+    :no_window => protocol.refusal_line(:no_window)
+    :too_far => protocol.refusal_line(:too_far)
+    :stopped => fail listener.EndReason.aborted
   }
 }
 

@@ -7,7 +7,7 @@ import ./snapshot { Snapshot }
 // other clients' uploads.
 fn serve_with_busy_owner() -> u8 {
   snapshot = Snapshot(1, [Block { low: 0, high: 0, weight: 1, positives: 1 }], window: 5)
-  with Uploads = mailbox.new(), Published = Board { snapshot: Frozen.of(snapshot) } {
+  with Changes = mailbox.new(), Published = Board { snapshot: Frozen.of(snapshot) } {
     _ = listener.serve(
       "127.0.0.1",
       8090,

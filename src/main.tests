@@ -122,10 +122,46 @@ test "a window holds the latest pairs, and the count goes on" with scenarios {
   })
 }
 
+test "a window can be resized and emptied, and forgotten pairs never return" with scenarios {
+  with_window(4, () => {
+    _ = send("a", "ADD 0.1 0 0.4 1 0.6 0 0.9 1\nADD 0.7 0\n")
+    expect send("a", "ADD 0.9 0\nBLOCKS\n").lines()
+      == ["OK 6", "OK 6 2", "0.6 0.7 2 0 0.000000000", "0.9 0.9 2 1 0.500000000"]
+    expect send("a", "WINDOW 2\nBLOCKS\n") == "OK 6 2 2\nOK 6 1\n0.7 0.9 2 0 0.000000000\n"
+    expect send("a", "WINDOW 5\nBLOCKS\n") == "OK 6 2 5\nOK 6 1\n0.7 0.9 2 0 0.000000000\n"
+
+    expect send("a", "FORGET 5\nFORGET 5\nFORGET 0\n") == "OK 6 1 5\n".repeat(3)
+    expect send("a", "FORGET 7\nFORGET 99999999999999999999\n") == "ERR too_far\n".repeat(2)
+    expect send("a", "FORGET 6\nQUERY 0.5\nBLOCKS\n") == "OK 6 0 5\nERR no_data\nOK 6 0\n"
+
+    expect send("a", "ADD 9 0 1 0 2 1 3 0 4 1 5 1\nADD 6 1 7 2\n") == "OK 12\nERR bad_outcome\n"
+    expect send("a", "BLOCKS\n").lines()
+      == ["OK 12 3", "1 1 1 0 0.000000000", "2 3 2 1 0.500000000", "4 5 2 2 1.000000000"]
+
+    mistakes = [
+      "WINDOW 0", "WINDOW 1000000001", "WINDOW 2 3", "WINDOW +2", "FORGET", "FORGET -1",
+      "FORGET 1.5", "FORGET +1", "FORGET 9 9",
+    ]
+    for line in mistakes { expect send("a", "{line}\n") == "ERR bad_arguments\n" }
+    expect send("a", "WINDOW\n") == "OK 12 5 5\n"
+  })
+}
+
+test "a server that's short of memory still resizes and forgets" with scenarios {
+  with_window(4, () => {
+    _ = send("a", "ADD 1 0 2 0 3 1 4 1\n")
+    runtime.simulate_memory_shortage(true)
+    expect send("a", "WINDOW\nWINDOW 3\nWINDOW 9\nFORGET 2\n").lines()
+      == ["OK 4 4 4", "OK 4 3 3", "OK 4 3 9", "OK 4 2 9"]
+  })
+}
+
 test "a server without a window says so, and the connection goes on" with scenarios {
   with_server(() => {
-    expect send("a", "WINDOW\nWINDOW x\n") == "ERR no_window\nERR bad_arguments\n"
+    expect send("a", "WINDOW\nWINDOW 3\nFORGET 0\nFORGET 7\n") == "ERR no_window\n".repeat(4)
+    expect send("a", "WINDOW x\nWINDOW 0\nFORGET\n") == "ERR bad_arguments\n".repeat(3)
     expect send("a", "ADD 0.5 1\n") == "OK 1\n"
+    expect send("a", "FORGET 1\nQUERY 1\n") == "ERR no_window\nOK 1 1.000000000\n"
   })
 }
 
@@ -206,7 +242,7 @@ test "clients that upload at once each get a different count" with scenarios {
 }
 
 // In these tests, a Pair's score is the whole number that's sent.
-type Step = add(List<Pair>) | query(List<Int>) | blocks
+type Step = add(List<Pair>) | query(List<Int>) | blocks | window | resize(WindowSize) | forget(u64)
 
 fn any_step() -> Step {
   size = 1 + Sim.below(3)
@@ -217,27 +253,39 @@ fn any_step() -> Step {
   }
 }
 
+fn any_step_with_window() -> Step {
+  match Sim.below(6) {
+    0 => :window
+    1 => :resize(1 + Sim.below(6))
+    2 => :forget(u64(Sim.below(9)))
+    else => any_step()
+  }
+}
+
 fn request_line(step: Step) -> Text {
   match step {
     :add(all) => "ADD {all.map(pair => "{pair.score} {pair.outcome}").join(" ")}\n"
     :query(scores) => "QUERY {scores.map(score => "{score}").join(" ")}\n"
     :blocks => "BLOCKS\n"
+    :window => "WINDOW\n"
+    :resize(size) => "WINDOW {size}\n"
+    :forget(last) => "FORGET {last}\n"
   }
 }
 
 // What a server that took one request at a time would reply.
-fn model_reply(edit accepted: List<Pair>, step: Step) -> Text {
-  fit = model.fit_of(accepted)
+fn model_reply(edit server: model.Server, step: Step) -> Text {
+  fit = model.fit_of(server.held_pairs())
   match step {
-    :add(all) => {
-      accepted.extend(all)
-      "OK {accepted.size}\n"
-    }
-    :query(_) if accepted.is_empty() => "ERR no_data\n"
+    :add(all) => receipt_line(server.apply(:upload(all)))
+    :resize(size) => receipt_line(server.apply(:resize(size)))
+    :forget(last) => receipt_line(server.apply(:forget(last)))
+    :window => receipt_line(server.apply(:forget(0)))  // which only reports
+    :query(_) if server.held.is_empty() => "ERR no_data\n"
     :query(scores) =>
-      "OK {accepted.size} {scores.map(score => model.answer(fit, score)).join(" ")}\n"
+      "OK {server.accepted} {scores.map(score => model.answer(fit, score)).join(" ")}\n"
     :blocks => {
-      var reply = "OK {accepted.size} {fit.size}\n"
+      var reply = "OK {server.accepted} {fit.size}\n"
       for block in fit {
         mean = model.answer(fit, block.low)
         reply.add("{block.low} {block.high} {block.weight} {block.positives} {mean}\n")
@@ -248,24 +296,38 @@ fn model_reply(edit accepted: List<Pair>, step: Step) -> Text {
   }
 }
 
-fn run_client(name: Str) -> List<Call<Step, Text>> {
+fn receipt_line(receipt: owner.Receipt) -> Text {
+  match receipt {
+    :accepted(total) => "OK {total}\n"
+    :window(report) => "OK {report.accepted} {report.held} {report.size}\n"
+    else => "ERR {receipt}\n"
+  }
+}
+
+fn run_client(name: Str, next_step: fn() -> Step) -> List<Call<Step, Text>> {
   pace = Timing { gaps: [0s, 0s, 1ms, 150ms] }
   List.filled_by(4, _ => {
-    concurrency_check.call(any_step(), pace, step => send(name, request_line(step)))
+    concurrency_check.call(next_step(), pace, step => send(name, request_line(step)))
+  })
+}
+
+fn expect_one_order(start: model.Server, next_step: concurrent fn() -> Step) {
+  simulate(only: [], () => {
+    calls = concurrency_check.merge(tasks.map_index(3, i => run_client("client-{i}", next_step)))
+    violation = concurrency_check.find_violation(start, calls, (server, call) => {
+      call.result == model_reply(edit server, call.request)
+    })
+
+    expect violation is none
   })
 }
 
 test "replies during concurrent uploads fit one order of the requests" with scenarios {
-  with_server(() => {
-    simulate(only: [], () => {
-      calls = concurrency_check.merge(tasks.map_index(3, i => run_client("client-{i}")))
-      violation = concurrency_check.find_violation(List<Pair>(), calls, (accepted, call) => {
-        call.result == model_reply(edit accepted, call.request)
-      })
+  with_server(() => expect_one_order(model.Server {}, any_step))
+}
 
-      expect violation is none
-    })
-  })
+test "they do when clients also resize the window and forget" with scenarios {
+  with_window(4, () => expect_one_order(model.Server { window: 4 }, any_step_with_window))
 }
 
 // Sends a query whose reply is too long to go out unread, and `then` after it. Returns what arrived

@@ -1,9 +1,17 @@
 // The protocol's requests and replies, as text. README.md describes them.
 import ./blocks { Block }
 import ./pairs { Outcome, Pair, Score }
-import ./window { WindowReport }
+import ./window { WindowReport, WindowSize }
 
-pub type Request = add(List<Pair>) | query(List<Score>) | blocks | window
+const beyond_any_pair: u64 = 1 << 63
+
+pub type Request =
+  | add(List<Pair>)
+  | query(List<Score>)
+  | blocks
+  | window
+  | resize(WindowSize)
+  | forget(u64)
 
 // The client is sent `ERR` and the case's name.
 pub type Refusal =
@@ -34,6 +42,11 @@ spec fn spell_query(words: [List<u8>], scores: [Score]) -> Bool {
     and every at, score in scores { is_score(words[1 + at], score) }
 }
 
+// `words` are `command` and then one number in decimal digits.
+spec fn spell_number(words: [List<u8>], command: [u8]) -> Bool {
+  words.size == 2 and words[0] == command and every byte in words[1] { byte.is_digit() }
+}
+
 // The words are taken one at a time, since a list of them could be eight times the line's size.
 pub fn parse_request(line: [u8]) -> Request fails Refusal {
   // No word of the line is dropped, repeated or misplaced.
@@ -45,6 +58,15 @@ pub fn parse_request(line: [u8]) -> Request fails Refusal {
 
   claim if succeeds and result is :window {
     line.word_list().size == 1 and line.word_list()[0] == "WINDOW"
+  }
+
+  claim if succeeds and result is :resize(size) {
+    spell_number(line.word_list(), "WINDOW") and size == value_of_digits(line.word_list()[1], 10)
+  }
+
+  claim if succeeds and result is :forget(last) {
+    spell_number(line.word_list(), "FORGET")
+      and last == min(value_of_digits(line.word_list()[1], 10), beyond_any_pair)
   }
 
   var words = (line.utf8() else fail Refusal.unknown_command).words()
@@ -68,7 +90,16 @@ pub fn parse_request(line: [u8]) -> Request fails Refusal {
       :query(scores)
     }
     "BLOCKS" => if words.next() is none { :blocks } else { fail Refusal.bad_arguments }
-    "WINDOW" => if words.next() is none { :window } else { fail Refusal.bad_arguments }
+    "WINDOW" => {
+      size = words.next() else return :window
+      if words.next() is not none { fail Refusal.bad_arguments }
+      :resize(window.parse_size(size) else fail Refusal.bad_arguments)
+    }
+    "FORGET" => {
+      last = words.next() else fail Refusal.bad_arguments
+      if words.next() is not none { fail Refusal.bad_arguments }
+      :forget(parse_pair_number(last))
+    }
     else => fail Refusal.unknown_command
   }
 }
@@ -83,6 +114,12 @@ fn parse_outcome(word: Str) -> Outcome fails Refusal {
     "1" => 1
     else => fail Refusal.bad_outcome
   }
+}
+
+// A number may have any length. Pairs are counted in an Int, so all that don't fit one are too far.
+fn parse_pair_number(word: Str) -> u64 fails Refusal {
+  if not word.bytes.all(byte => byte.is_digit()) { fail Refusal.bad_arguments }
+  if word.bytes.parse_digits(10) is some(number) { u64(number) } else { beyond_any_pair }
 }
 
 pub fn block_line(block: Block) -> Text {

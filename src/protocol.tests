@@ -10,3 +10,15 @@ test "every query that has a score is accepted" (first: Score, rest: List<Score>
   scores = [first] + rest
   expect parse_request("QUERY {scores.map(pairs.score_text).join(" ")}") == :query(scores)
 }
+
+test "every size of window is accepted" (size: WindowSize) {
+  expect parse_request("WINDOW {size}") == :resize(size)
+}
+
+test "every number to forget is accepted, however many zeros lead it" (last: u64) {
+  zeros = "0".repeat(each(0, 1, 30))
+  expect parse_request("FORGET {zeros}{last}") == :forget(min(last, beyond_any_pair))
+}
+
+expect parse_request("FORGET {"9".repeat(100)}") == :forget(beyond_any_pair)
+expect parse_request("FORGET {"9".repeat(100)}x") fails :bad_arguments

@@ -43,12 +43,14 @@ pub fn handle_connection(edit connection: listener.Connection) {
 
     // `send` holds replies back while more requests are waiting. Receipts may stay held, since a
     // write to a client that has sent its uploads and left would end this before they were all in.
-    is_upload = request is :add(_)
-    if is_upload and holds_answer { connection.flush() }
-    holds_answer = not is_upload
+    is_change = request is :add(_) | :resize(_) | :forget(_)
+    if is_change and holds_answer { connection.flush() }
+    holds_answer = not is_change
 
     match take request {
       :add(pairs) => connection.send(submit(:upload(pairs)))
+      :resize(size) => connection.send(submit(:resize(size)))
+      :forget(last) => connection.send(submit(:forget(last)))
       :query(scores) => send_answers(edit connection, scores)
       :blocks => send_blocks(edit connection)
       :window => send_window(edit connection)

@@ -21,13 +21,14 @@ fn serve_with_busy_owner() -> u8 {
   0
 }
 
-test "an answer doesn't wait for an upload that was sent after its question" with scenarios {
+test "an answer doesn't wait for a change that was sent after its question" with scenarios {
   (question, answer) = each(
     ("QUERY 0\n", "OK 1 1.000000000\n"),
     ("BLOCKS\n", "OK 1 1\n0 0 1 1 1.000000000\n"),
     ("WINDOW\n", "OK 1 1 5\n"),
   )
+  change = each("ADD 1 1\n", "WINDOW 3\n", "FORGET 1\n")
   scenarios.run(serve_with_busy_owner, () => {
-    expect write_bytes("a", "{question}ADD 1 1\n", 1s).bytes().utf8_lossy() == answer
+    expect write_bytes("a", "{question}{change}", 1s).bytes().utf8_lossy() == answer
   })
 }

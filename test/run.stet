@@ -15,11 +15,20 @@ fn main() {
   with_server("48M", check_full_memory)
   with_server("22M", check_full_of_blocks)
   with_server("48M", check_busy)
+  with_server("64M", check_moving_scores, window: 100_000)
+  with_server("64M", check_room_after_forgetting, window: 5_000_000)
+  with_server("48M", check_full_of_one_score, window: 1_000_000_000)
+  with_server("1G", check_dropping_a_million, window: 1_000_000)
 }
 
-fn with_server<E>(memory: Literal, check: fn() fails E) {
+fn with_server<E>(memory: Literal, check: fn() fails E, window: Int? = none) {
   program = Env.get("PROGRAM") else panic("PROGRAM isn't set")
-  command = exec.any_program(program, ["--listen", "127.0.0.1:{port()}"])
+  command = if window is some(size) {
+    exec.any_program(program, ["--listen", "127.0.0.1:{port()}", "--window", "{size}"])
+  } else {
+    exec.any_program(program, ["--listen", "127.0.0.1:{port()}"])
+  }
+
   limit = exec.EnvVar { name: "STET_MEMORY", value: "{memory}" }
   start = exec.Start { output: :pipe, error: :inherit, settings: [limit] }
   :started(server) = exec.start(command, start) else panic("the server didn't start")
@@ -222,4 +231,98 @@ fn check_busy() {
   }
 
   panic("a connection's room wasn't given back")
+}
+
+// Twenty windows' worth of pairs pass through, and no score comes twice.
+fn check_moving_scores() {
+  var client = Client()
+  for start in 0..2_000_000 by 1000 {
+    var line = "ADD"
+    for score in start + 1..=start + 1000 {
+      line.add(" {score} {if score > 1_950_000 { 1 } else { 0 }}")
+    }
+
+    client.expect_reply(line, "OK {start + 1000}")
+  }
+
+  client.expect_reply("BLOCKS", "OK 2000000 2")
+  for expected in [
+    "1900001 1950000 50000 0 0.000000000",
+    "1950001 2000000 50000 50000 1.000000000",
+  ] {
+    if client.read_line() != expected { panic("a block isn't {expected}") }
+  }
+}
+
+// Uploads until a line is refused, and returns that line and the last count that was confirmed.
+fn Client.fill(edit self, edit rng: random.Rng) -> (Text, Int) {
+  var accepted = 0
+  for _ in 0..5000 {
+    line = random_upload(edit rng)
+    reply = @ask(line)
+    if reply == "ERR full" { return (line, accepted) }
+    accepted = integer(reply.trim_prefix("OK "))
+  }
+
+  panic("the memory never filled")
+}
+
+fn check_room_after_forgetting() {
+  var client = Client(), rng = random.new(1)
+  (refused, first) = client.fill(edit rng)
+  client.expect_reply("WINDOW", "OK {first} {first} 5000000")
+  client.expect_reply("FORGET {first}", "OK {first} 0 5000000")
+  client.expect_reply(refused, "OK {first + 1000}")
+
+  // Nearly all of the room comes back, and so does most of it when only some pairs are forgotten.
+  (_, second) = client.fill(edit rng)
+  if second - first < first * 9 / 10 { panic("{second - first} pairs fit in the room of {first}") }
+
+  half = (second - first) / 2
+  client.expect_reply("WINDOW {half}", "OK {second} {half} {half}")
+  client.expect_reply("WINDOW 5000000", "OK {second} {half} 5000000")
+  (_, third) = client.fill(edit rng)
+  if third - second < half / 2 { panic("{third - second} pairs fit in the room of {half}") }
+}
+
+// With one score, the window's queue is all that grows.
+fn check_full_of_one_score() {
+  var client = Client(), accepted = 0
+  longest = "ADD" + " 1 1".repeat(16_383)
+  loop {
+    reply = client.ask(longest)
+    if reply == "ERR full" { break }
+    accepted += 16_383
+    if reply != "OK {accepted}" or accepted > 5_000_000 { panic("unexpected reply {reply}") }
+  }
+
+  client.expect_reply("WINDOW 1", "OK {accepted} 1 1")
+  client.expect_reply(longest, "OK {accepted + 16_383}")
+  client.expect_reply("WINDOW", "OK {accepted + 16_383} 1 1")
+}
+
+// Questions are answered while a million pairs are dropped, and from the fit as it was before.
+fn check_dropping_a_million() {
+  var client = Client(), analyst = Client(), rng = random.new(1)
+  for lines in 1..=1010 {
+    client.expect_reply(random_upload(edit rng), "OK {lines * 1000}")
+  }
+
+  before = analyst.ask("QUERY 0.5")
+
+  client.connection.send("FORGET 1010000\n")
+  client.connection.flush()
+  var answers = 0
+  loop {
+    asked = Clock.monotonic()
+    (answer, report) = (analyst.ask("QUERY 0.5"), analyst.ask("WINDOW"))
+    if Clock.monotonic() - asked > 1s { panic("a question waited for the FORGET") }
+    if answer != before and answer != "ERR no_data" { panic("unexpected answer {answer}") }
+    if report == "OK 1010000 0 1000000" { break }
+    if report != "OK 1010000 1000000 1000000" { panic("unexpected report {report}") }
+    answers += 1
+  }
+
+  if answers < 20 { panic("only {answers} questions were answered meanwhile") }
+  if client.read_line() != "OK 1010000 0 1000000" { panic("the FORGET wasn't confirmed") }
 }

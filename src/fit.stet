@@ -144,7 +144,7 @@ pub fn Fit.add(edit self, more: [Pair]) {
   @accepted += more.size
   @history = proof_only(@history + more)
   if @window is some(size) {
-    for pair in more { @queue.push(pair) }
+    @queue.extend(more)
     excess = max(@accepted - @forgotten - size, 0)
     remove_oldest(edit @root, edit @queue, excess)
     @forgotten += excess

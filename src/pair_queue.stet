@@ -24,7 +24,7 @@ pub fn PairQueue.new() -> PairQueue {
   PairQueue {}
 }
 
-pub fn PairQueue.push(edit self, pair: Pair) {
+fn PairQueue.push(edit self, pair: Pair) {
   claim @items() == (old self).items() + [pair]
 
   spec before = @chunks.items()
@@ -37,6 +37,16 @@ pub fn PairQueue.push(edit self, pair: Pair) {
   }
 
   proof split_at_ends(@chunks.items())
+}
+
+pub fn PairQueue.extend(edit self, more: [Pair]) {
+  claim @items() == (old self).items() + more
+
+  for at, pair in more {
+    invariant @items() == (old self).items() + more[..at]
+
+    @push(pair)
+  }
 }
 
 // Removes and returns the oldest pair.

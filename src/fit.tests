@@ -174,3 +174,16 @@ test "a full window takes no more memory as pairs pass through, even in new rang
     }
   })
 }
+
+test "forgetting gives memory back, though the pairs that are left span the same scores" {
+  tasks.isolated(limits: tasks.Limits { memory: test_memory }, () => {
+    var rng = random.new(1), fit = Fit(10_000)
+    before = memory_in_use()
+    fit.add(List.filled_by(10_000, _ => Pair { score: rng.below(1 << 50), outcome: rng.below(2) }))
+    for held in [4000, 2000, 1000, 0] {
+      fit.forget(fit.accepted - fit.forgotten - held)
+      end_chunks = if held > 0 { 32 << 10 } else { 0 }  // The queue's two may be nearly empty.
+      expect memory_in_use() - before < 110 * held + end_chunks + 2000
+    }
+  })
+}

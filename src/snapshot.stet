@@ -43,6 +43,7 @@ pub fn Snapshot.new(
 // Returns none if the server has no window.
 pub fn Snapshot.window_report(self) -> WindowReport? {
   claim (result is none) == (@window is none)
+  claim if result is some(report) { report.accepted == @accepted and report.size == @window }
   claim if result is some(report) {
     report.held == @blocks.sum(block => block.weight) and report.held <= report.size
   }

@@ -1,6 +1,6 @@
 # calibrate
 
-A TCP server that turns a model's raw scores into probabilities. Clients stream in scores with their outcomes, and it keeps the isotonic fit of them all: blocks of pooled scores whose means rise with the score. Other clients get answers from that fit while the uploads go on.
+A TCP server that turns a model's raw scores into probabilities. Clients stream in scores with their outcomes, and it keeps the isotonic fit of them all, or of a window of the latest: blocks of pooled scores whose means rise with the score. Other clients get answers from that fit while the uploads go on.
 
     stet build
     tmp/main --listen 127.0.0.1:7070
@@ -17,7 +17,28 @@ Then, in bash:
     0.4 0.6 2 1 0.500000000
     0.9 0.9 1 1 1.000000000
 
-The pairs are kept only in memory, at about 75 bytes for each different score. It's more if they make thousands of blocks, which take up to 2 KB each. There's no sign-in, so listen only where every caller is trusted.
+The pairs are kept only in memory, at about 75 bytes for each different score. It's more if they make thousands of blocks, which take up to 2 KB each. There's no sign-in, so listen only where every caller is trusted. An upload that's built to exhaust memory can overrun a small limit, and the server then answers nobody until a restart. After 200,000 pairs that were arranged for it, one line added 30 MB, which stopped a nearly full server with a limit of 96 MB.
+
+## Following drift
+With `--window SIZE`, from 1 to 1000000000, the server holds at most the latest SIZE pairs and forgets older ones. It answers as a fresh server would that was sent only the held pairs. Pairs are numbered from 1 as they're accepted, left to right within a line.
+
+    tmp/main --listen 127.0.0.1:7070 --window 4
+
+Here the fifth pair pushes out the first, and then `FORGET` drops all but the fifth:
+
+    $ exec 3<>/dev/tcp/127.0.0.1/7070
+    $ printf 'ADD 0.1 0 0.4 1 0.6 0 0.9 1 0.7 0\nWINDOW\nQUERY 0.1\nFORGET 4\nBLOCKS\n' >&3
+    $ head -n 6 <&3
+    OK 5
+    OK 5 4 4
+    OK 5 0.333333333
+    OK 5 1 4
+    OK 5 1
+    0.7 0.7 1 0 0.000000000
+
+When a new model ships, send `FORGET` with the number of the old model's last pair.
+
+A held pair takes 90 to 120 bytes if the scores all differ, and under 30 if there are few of them, however many pairs have passed through. Choose a size whose pairs fit in 70% of the memory limit, or uploads will get `ERR full` until `WINDOW size` or `FORGET` makes room.
 
 ## The protocol
 A request is one line of up to 65,536 bytes. You may send many before you read, but keep reading, since the server waits for a client that doesn't. Read every reply before you close, or uploads may be dropped. A score is any decimal number in a 64-bit float's range, such as `-2.5` or `1e-7`, and an outcome is `0` or `1`.
@@ -27,49 +48,63 @@ A request is one line of up to 65,536 bytes. You may send many before you read, 
 | `ADD score outcome [score outcome …]` | `OK n`, once all of the pairs are in the fit |
 | `QUERY score [score …]` | `OK n` and a probability for each score, all from one snapshot |
 | `BLOCKS` | `OK n k`, and then k lines of `low high weight positives mean` |
+| `WINDOW` | `OK n held size`, all from one moment |
+| `WINDOW size` | The same, once the window has that size. A smaller one forgets at once, and a larger one brings nothing back |
+| `FORGET m` | The same, once every pair numbered m or lower is forgotten. Repeating it is harmless |
 
-`n` is the number of pairs accepted so far, so two replies with the same `n` come from the same fit, unless the server restarted between them. A score gets the mean of its block, to nine places. Between two blocks it gets the lower one's, and beyond the ends the nearest one's.
+`n` is the number of pairs ever accepted, held or not. Two replies with the same `n` may differ if a `WINDOW size` or a `FORGET` came between them, or a restart. Otherwise they come from the same fit. Those two requests take their turn with the uploads, and questions (`QUERY`, `BLOCKS` and a plain `WINDOW`) don't wait for other clients' turns.
+
+A score gets the mean of its block, to nine places. Between two blocks it gets the lower one's, and beyond the ends the nearest one's.
 
 | Error | Meaning | The connection |
 |-|-|-|
 | `ERR bad_arguments`, `ERR bad_score`, `ERR bad_outcome` | The line has a mistake, and none of it was used | stays open |
-| `ERR no_data` | There are no pairs to answer from yet | stays open |
-| `ERR full` | 70% of the memory limit (`STET_MEMORY`, or else the machine's) is in use, so these pairs were refused. Uploads that are waiting their turn count too, so a later try may work. Questions are still answered, though a very long one may be reset | stays open |
+| `ERR no_data` | No pairs are held to answer from | stays open |
+| `ERR no_window` | The server was started without `--window` | stays open |
+| `ERR too_far` | The number after `FORGET` is above `n`, and nothing was forgotten | stays open |
+| `ERR full` | 70% of the memory limit (`STET_MEMORY`, or else the machine's) is in use, so these pairs were refused. Uploads that are waiting their turn count too, so a later try may work. `WINDOW` and `FORGET` never get it. Questions are still answered, though a very long one may be reset | stays open |
 | `ERR unknown_command`, `ERR too_long` | The line isn't a request | is closed |
 | `ERR busy` | There's no room for the connection | is closed |
 
 ## What's proved
 The fit (src/fit.stet and src/fit_proofs.stet):
-- In every snapshot, the blocks are in order and don't overlap, their exact means rise, and their weights sum to the number of pairs.
-- Each pair that's added is counted once. A block's weight and positives count exactly the pairs whose scores are from its `low` to its `high`.
-- The blocks are the isotonic fit. Of all the answers that never fall as the score rises, none have less squared error on the pairs than the blocks' exact means. That's against any answers that are fractions, and before the means are rounded.
+- In every snapshot, the blocks are in order and don't overlap, their exact means rise, and their weights sum to the number of pairs held.
+- The held pairs are the latest ones added, and never more than the window's size. Without a window, they're all of them.
+- Each held pair is counted once. A block's weight and positives count exactly the held pairs whose scores are from its `low` to its `high`.
+- The blocks are the isotonic fit. Of all the answers that never fall as the score rises, none have less squared error on the held pairs than the blocks' exact means. That's against any answers that are fractions, and before the means are rounded.
 - The blocks are exactly what the textbook algorithm (src/isotonic.stet) gives. The same pairs give the same blocks, in whatever order they came.
+- A forgotten pair leaves no trace. The blocks and probabilities are those of a fit without a window that was given only the held pairs.
 
 Answers (src/snapshot.stet):
-- A snapshot with any pairs has an answer for every score. It's between 0 and 1, and never falls as the score rises.
+- A snapshot that holds any pairs has an answer for every score. It's between 0 and 1, and never falls as the score rises.
 - For a score inside a block, it's that block's mean, rounded to nine places. Between two blocks it's the lower one's, and beyond the ends the nearest one's.
 
 Requests (src/protocol.stet, src/talk.stet and src/owner.stet):
-- When an `ADD` or `QUERY` line is read without an error, its pairs or scores are just the line's words, in order.
-- An upload is handed once to the task that holds the fit, and the reply to it is what that task said.
-- That task takes an upload whole or not at all. It refuses one only when it's told that memory is short, and then nothing changes. Otherwise it publishes the fit with all of the upload's pairs before it confirms them. It publishes no other fit, and no other code adds to the fit or publishes one.
-- The code that writes a `QUERY` or `BLOCKS` reply gets the latest snapshot exactly once, however slowly the reply is read.
-- That reply is sent before its connection waits on a later upload.
+- When an `ADD` or `QUERY` line is read without an error, its pairs or scores are just the line's words, in order. For `WINDOW size` or `FORGET`, the number is what its digits spell, or 2^63 for a `FORGET` of more than that.
+- An upload, a `WINDOW size` or a `FORGET` is handed once to the task that holds the fit, and the reply to it is what that task said.
+- That task takes an upload whole or not at all. It refuses one only when it's told that memory is short, and then nothing changes. Otherwise it publishes the fit with all of the upload's pairs before it confirms them, having forgotten just those that no longer fit in the window.
+- It refuses a `WINDOW size` or a `FORGET` only when there's no window, or the number is above `n`, and then nothing changes. Otherwise it forgets just the pairs that it should, brings none back, and publishes that fit before it reports on it. If it's canceled partway, that request publishes nothing.
+- It publishes no other fit, and no other code changes the fit or publishes one.
+- The code that writes the reply to a question gets the latest snapshot exactly once, however slowly the reply is read.
+- That reply is sent before its connection waits on a later upload, `WINDOW size` or `FORGET`.
 
 Each of those is about one step of a request, and a call that doesn't panic. How the steps are joined up, across tasks and sockets, is only tested.
 
 ## What's only tested
-- That replies during concurrent uploads fit one order of the requests, that an upload is seen whole or not at all, and that a confirmed one is in every later answer.
+- That replies to concurrent clients fit one order of the requests, that an upload, a `WINDOW size` or a `FORGET` is seen whole or not at all, and that a confirmed one is in every later answer.
 - That each line is passed to the right step, and that a reply's text says what its snapshot holds.
-- That every valid line is accepted, which error a bad one gets, that a word becomes the right score, and that scores keep the order of their numbers.
-- That other requests get a turn during a large upload.
-- That the fit's memory grows in small steps, and that a slow reader holds little. An upload that's built for it can still overrun a small limit (NOTES.md).
+- That every valid line is accepted, which error a bad one gets, which values `--window` takes, that a word becomes the right score, and that scores keep the order of their numbers.
+- That other requests get a turn during a large upload, or while many pairs are dropped. That the fit's task ends once it's canceled, so that a half-done drop is never published.
+- That the fit's memory grows in small steps, and that a slow reader holds little.
+- That a window's memory follows the pairs held, and that forgetting makes room on a full server.
 - Shutdown, exit codes, the 60 s timeouts, the longest lines, and a server that has no memory left for pairs or no room for a connection.
 
 The tests also compare the blocks with a model that finds them another way.
 
 ## What's checked at run time
-Overflow of a count, which would take 2^63 pairs, the depth of the fit's tree, and that a few numbers are in range, such as a score's bits and a mean. If one of those checks failed, it would end the connection, or the whole server if it was in the fit.
+Overflow of a count, which would take 2^63 pairs, the depth of the fit's tree, that a pair that's being forgotten is found there, and that a few numbers are in range, such as a score's bits and a mean. If one of those checks failed, it would end the connection, or the whole server if it was in the fit.
 
 ## Speed
 With five million different scores, one core took about 110,000 pairs a second in lines of 1,000, or 45,000 a second in lines of one. A query waited 1 to 2 ms meanwhile, and at worst 10 ms. Those scores made a few hundred blocks. With 19,000 blocks, lines of one ran at 1,000 to 2,000 a second.
+
+A full window of a million different scores took 90,000 to 170,000 pairs a second in lines of 1,000. Dropping all million took 2 to 3 s, during which uploads waited, and a question waited under 3 ms.

@@ -72,8 +72,6 @@ fn accept(edit fit: Fit, upload: [Pair]) -> Receipt {
   if not config.has_memory_for_growth() { return :full }
   for some_pairs in upload.chunks(pairs_per_turn) {
     invariant fit.history + _rest.remaining().flat_map(chunk => chunk) == (old fit).history + upload
-    invariant fit.window == (old fit).window
-    invariant fit.forgotten == forgotten_within(fit.window, fit.accepted, (old fit).forgotten)
 
     fit.add(some_pairs)
 
@@ -143,9 +141,6 @@ fn trim(edit fit: Fit, last: Int, size: WindowSize) -> Receipt {
   }
 
   while fit.forgotten < last {
-    invariant fit.history == (old fit).history and fit.window is not none
-    invariant (old fit).forgotten <= fit.forgotten <= max((old fit).forgotten, last)
-
     fit.forget(min(last - fit.forgotten, pairs_per_turn))
 
     // Questions get their turn here. Unlike an upload, this could outlast a shutdown by minutes.

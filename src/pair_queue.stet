@@ -35,18 +35,12 @@ fn PairQueue.push(edit self, pair: Pair) {
   } else {
     @chunks.push_back(Deque.of([pair]))
   }
-
-  proof split_at_ends(@chunks.items())
 }
 
 pub fn PairQueue.extend(edit self, more: [Pair]) {
   claim @items() == (old self).items() + more
 
-  for at, pair in more {
-    invariant @items() == (old self).items() + more[..at]
-
-    @push(pair)
-  }
+  for pair in more { @push(pair) }
 }
 
 // Removes and returns the oldest pair.

@@ -86,6 +86,7 @@ fn accept(edit fit: Fit, upload: [Pair]) -> Receipt {
 
 fn resize(edit fit: Fit, size: WindowSize) -> Receipt {
   claim (result is :no_window) == ((old fit).window is none)
+  claim (result is :stopped) == (let_others_run returned false)
   claim result is :window(_) | :no_window | :stopped
   claim if result is :no_window { identical(fit, old fit) }
   claim is_published_as(result, fit) and fit.history == (old fit).history
@@ -102,6 +103,7 @@ fn resize(edit fit: Fit, size: WindowSize) -> Receipt {
 fn forget(edit fit: Fit, last: u64) -> Receipt {
   claim (result is :no_window) == ((old fit).window is none)
   claim (result is :too_far) == ((old fit).window is not none and last > (old fit).accepted)
+  claim (result is :stopped) == (let_others_run returned false)
   claim result is :window(_) | :no_window | :too_far | :stopped
   claim if result is :no_window | :too_far { identical(fit, old fit) }
   claim is_published_as(result, fit) and fit.history == (old fit).history

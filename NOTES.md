@@ -1,17 +1,21 @@
 # Notes
 
+## Open question
+**Is pooling the right way to keep smoothed answers in order?** Add-one smoothing moves a small block further than a large one, so by itself it can break rule 4, which SPEC.md also gives. A block with 0 positives in 1 pair would answer 0.333333333, and a higher one with 1 in 10 only 0.166666667. Rule 4 is kept: blocks whose credited means would fall are pooled for `QUERY`, credits and all, so those two both answer 3 in 15. Every other block gets just what the ticket says. Raising the later answers instead would let one pair lift most of the range to a third.
+
 ## Rules that must always hold
 The *held* pairs are those that were accepted and haven't been forgotten. A *change* is an upload, a `WINDOW size` or a `FORGET`.
 
 1. Block means never fall as scores rise.
 2. Every held pair is counted once, so the block weights sum to the pairs accepted less those forgotten. A refused change counts for nothing, and forgets nothing.
-3. A calibrated answer is between 0 and 1.
-4. Within one snapshot, a higher score never gets a lower answer.
+3. A calibrated answer is between 0 and 1. With `--smooth` it's never 0 or 1, but from 0.000000001 to 0.999999999.
+4. Within one snapshot, a higher score never gets a lower answer, with or without `--smooth`.
 5. Changes take their turns in one order, and every reply comes from the state after some prefix of them. None shows a merge or a change half done, and an upload and the forgetting that it causes are one step. That prefix has every change that was confirmed before the question was sent.
 6. The blocks are the isotonic fit of the held pairs, in whatever order those came.
 7. A forgotten pair leaves no trace and never returns. The blocks and probabilities are exactly those of a fresh server that was sent only the held pairs.
 8. The held pairs are always the latest ones accepted, and never more than the window's size. Only the window and `FORGET` forget a pair, so a server without `--window` holds them all.
 9. Memory depends on the pairs held, and not on how many have passed through.
+10. `--smooth` changes nothing but `QUERY`'s probabilities. Its credits are never counted in `BLOCKS`, `n` or `held`.
 
 ## Other rules
 - Neighbors with equal means are one block. A block comes apart again when new or forgotten pairs call for it.

@@ -52,7 +52,7 @@ pub fn Block.without(self, pair: Pair) -> Block {
 
 // Puts `block` after the others, and merges it with its neighbors until the means rise again. Equal
 // means are merged too, which changes no answer and keeps the list short.
-fn push_pooled(edit pooled: List<Block>, block: Block) {
+pub fn push_pooled(edit pooled: List<Block>, block: Block) {
   claim tallies(pooled) == pushed(tallies(old pooled), tally(block))
 
   var top = block

@@ -31,7 +31,33 @@ pub fn fit_of(all: [Pair]) -> List<Block> {
 // The calibrated answer for `score`, as a reply has it.
 pub fn answer(fit: [Block], score: Int) -> Text {
   block = fit.last_where(each_block => each_block.low <= score) else fit[0]
-  billionths = (2_000_000_000 * block.positives + block.weight) / (2 * block.weight)
+  answer_text(rounded(block.positives, block.weight))
+}
+
+// The answer with `--smooth`. Of the runs of blocks that include the score's own, it takes the end
+// that gives the least credited mean, and the start that then gives the greatest.
+pub fn smoothed_answer(fit: [Block], score: Int) -> Text {
+  own = fit.find_last_where(block => block.low <= score) else 0
+  var greatest = 1
+  for start in 0..=own {
+    var least = 999_999_999
+    for end in own..fit.size {
+      run = fit[start..end + 1]
+      mean = rounded(run.sum(block => block.positives + 1), run.sum(block => block.weight + 2))
+      least = min(least, mean)
+    }
+
+    greatest = max(greatest, least)
+  }
+
+  answer_text(greatest)
+}
+
+fn rounded(positives: Int, weight: Int) -> Int {
+  (2_000_000_000 * positives + weight) / (2 * weight)
+}
+
+fn answer_text(billionths: Int) -> Text {
   "{billionths / 1_000_000_000}.{(billionths % 1_000_000_000).zero_pad(9)}"
 }
 

@@ -1,6 +1,7 @@
 // A finished fit, which is all that questions are answered from.
 import ./blocks { Block, Probability }
 import ./pairs { Score }
+import ./smoothing
 import ./window { WindowReport, WindowSize }
 
 // The fit of the last `held` of the first `accepted` pairs.
@@ -9,6 +10,7 @@ pub type Snapshot {
   pub readonly held: Int,
   pub readonly window: WindowSize?,
   pub readonly blocks: List<Block>,
+  pub readonly credited: List<Block>? = none,  // what a smoothed snapshot answers from instead
 }
   claim is_whole(@held, @blocks)
   claim is_within(@window, @accepted, @held)
@@ -40,6 +42,12 @@ pub fn Snapshot.new(
   Snapshot { accepted, held: accepted - forgotten, window, blocks: all }
 }
 
+// Returns the same fit, with smoothed answers.
+pub fn Snapshot.smoothed(take self) -> Snapshot {
+  credited = smoothing.credit_and_pool(@blocks)
+  Snapshot { ..self, credited }
+}
+
 // Returns none if the server has no window.
 pub fn Snapshot.window_report(self) -> WindowReport? {
   claim (result is none) == (@window is none)
@@ -51,27 +59,42 @@ pub fn Snapshot.window_report(self) -> WindowReport? {
   WindowReport { accepted: @accepted, held: @held, size: try @window }
 }
 
-// Returns the mean of the last block that starts at or below `score`, or of the first block if they
-// all start above it. Returns none if no pairs are held.
+// Returns none if no pairs are held.
 pub fn Snapshot.calibrate(self, score: Score) -> Probability? {
   claim (result is none) == (@held == 0)
   claim if result is some(probability) { 0 <= probability <= 1 }
   claim every block in @blocks {
-    if block.low <= score <= block.high { result == block.mean() }
+    if @credited is none and block.low <= score <= block.high { result == block.mean() }
   }
 
   // Between two blocks it's the lower one's mean, and beyond the ends the nearest one's.
   claim every at in 1..@blocks.size {
-    if @blocks[at - 1].high < score < @blocks[at].low { result == @blocks[at - 1].mean() }
+    if @credited is none and @blocks[at - 1].high < score < @blocks[at].low {
+      result == @blocks[at - 1].mean()
+    }
   }
 
-  claim if @blocks.first() is some(first) and score < first.low { result == first.mean() }
-  claim if @blocks.last() is some(last) and score > last.high { result == last.mean() }
+  claim if @credited is none and @blocks.first() is some(first) and score < first.low {
+    result == first.mean()
+  }
+
+  claim if @credited is none and @blocks.last() is some(last) and score > last.high {
+    result == last.mean()
+  }
 
   if @blocks.is_empty() { return none }
   proof all_rise(self)
-  started = @blocks.partition_point(block => block.low <= score)
-  @blocks[max(started - 1, 0)].mean()
+  if @credited is some(credited) {
+    smoothing.short_of_certain(block_for(credited, score).mean())
+  } else {
+    block_for(@blocks, score).mean()
+  }
+}
+
+// Returns the last block that starts at or below `score`, or the first if they all start above it.
+fn block_for(all: [Block], score: Score) -> Block {
+  started = all.partition_point(block => block.low <= score)
+  all[max(started - 1, 0)]
 }
 
 pub proof fn answers_never_fall(snapshot: Snapshot, lower: Score, higher: Score) {

@@ -1,4 +1,4 @@
-// calibrate --listen HOST:PORT [--window SIZE]
+// calibrate --listen HOST:PORT [--window SIZE] [--smooth]
 //
 // Keeps the isotonic fit of a stream of scores and outcomes, and turns raw scores into
 // probabilities. README.md describes the protocol.
@@ -28,6 +28,7 @@ WindowOption is FromText {
 data Options {
   listen: net.Address,    // where clients connect
   window: WindowOption?,  // hold only this many of the latest pairs
+  smooth: Bool,           // never answer a query with 0 or 1
 }
 
 Options is cli.Cli { window as "--window SIZE" }
@@ -42,7 +43,7 @@ claim never uses Published.publish except [owner.accept, owner.resize, owner.for
 fn main() {
   options = cli.read<Options>("calibrate")
   (address, window_size) = (options.listen, options.window?.size)
-  with Changes = mailbox.new(), Published = Board(window_size) {
+  with Changes = mailbox.new(), Published = Board(window_size, options.smooth) {
     has_listened = listener.serve(
       address.host,
       address.port,

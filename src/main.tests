@@ -17,6 +17,10 @@ fn with_window(size: Int, scenario: fn()) {
   scenarios.run(main, settings: ["--listen", "127.0.0.1:8090", "--window", "{size}"], scenario)
 }
 
+fn with_options(options: [Str], scenario: fn()) {
+  scenarios.run(main, settings: ["--listen", "127.0.0.1:8090"] + options, scenario)
+}
+
 // Sends text on the named connection, which stays open, and returns what arrives within a second.
 fn send(connection: Str, text: Str) -> Text {
   write_bytes(connection, text, 1s).bytes().utf8_lossy()
@@ -176,6 +180,52 @@ test "a refused upload forgets nothing" with scenarios {
   })
 }
 
+test "smoothing credits each block in a query's answers, and nowhere else" with scenarios {
+  with_options(["--smooth"], () => {
+    expect send("a", "QUERY 0.5\nBLOCKS\n") == "ERR no_data\nOK 0 0\n"
+    expect send("a", "ADD 0.1 0 0.4 1 0.6 0 0.9 1\n") == "OK 4\n"
+    expect send("a", "QUERY -5 0.1 0.3 0.5 0.7 0.9 2\n")
+      == "OK 4 0.333333333 0.333333333 0.333333333 0.500000000 0.500000000 0.666666667 0.666666667\n"
+
+    expect send("a", "ADD 0.1 0 0.2 0 0.9 1 0.5 0\n") == "OK 8\n"
+    expect send("a", "QUERY 0.15 0.5 0.9\n") == "OK 8 0.200000000 0.400000000 0.750000000\n"
+    expect send("a", "BLOCKS\n").lines()
+      == ["OK 8 3", "0.1 0.2 3 0 0.000000000", "0.4 0.6 3 1 0.333333333", "0.9 0.9 2 2 1.000000000"]
+
+    expect send("a", "WINDOW\n") == "ERR no_window\n"
+  })
+}
+
+test "without smoothing, the same pairs give answers of 0 and 1" with scenarios {
+  with_server(() => {
+    _ = send("a", "ADD 0.1 0 0.4 1 0.6 0 0.9 1\nADD 0.1 0 0.2 0 0.9 1 0.5 0\n")
+    expect send("a", "QUERY 0.15 0.5 0.9\n") == "OK 8 0.000000000 0.333333333 1.000000000\n"
+  })
+}
+
+test "smoothing follows a window, with the options in either order" with scenarios {
+  with_options(each("--smooth --window 4", "--window 4 --smooth").words().list(), () => {
+    expect send("a", "ADD 0.1 0 0.4 1 0.6 0 0.9 1 0.7 0\n") == "OK 5\n"
+    expect send("a", "QUERY 0.1 0.9\n") == "OK 5 0.400000000 0.666666667\n"
+    expect send("a", "FORGET 4\nQUERY 0.9\n") == "OK 5 1 4\nOK 5 0.333333333\n"
+    expect send("a", "FORGET 5\nQUERY 0.9\n") == "OK 5 0 4\nERR no_data\n"
+  })
+}
+
+test "a smoothed answer doesn't fall as the score rises, and BLOCKS shows no pooling"
+    with scenarios {
+  with_options(["--smooth"], () => {
+    _ = send("a", "ADD 1 0 2 1{" 2 0".repeat(9)} 3 1\n")
+    expect send("a", "QUERY 1 2 3\n") == "OK 12 0.200000000 0.200000000 0.666666667\n"
+    expect send("a", "BLOCKS\n").lines()
+      == ["OK 12 3", "1 1 1 0 0.000000000", "2 2 10 1 0.100000000", "3 3 1 1 1.000000000"]
+
+    // Once the credited means are in order, each block has its own again.
+    _ = send("a", "ADD{" 1 0".repeat(7)}\n")
+    expect send("a", "QUERY 1 2 3\n") == "OK 19 0.100000000 0.166666667 0.666666667\n"
+  })
+}
+
 test "a line that isn't a command closes the connection" with scenarios {
   with_server(() => {
     reply = write_bytes("a", "{each("HELLO", "add 1 1", "")}\nADD 0.1 1\n", 1s)
@@ -282,6 +332,8 @@ fn model_reply(edit server: model.Server, step: Step) -> Text {
     :forget(last) => receipt_line(server.apply(:forget(last)))
     :window => receipt_line(server.apply(:forget(0)))  // which only reports
     :query(_) if server.held.is_empty() => "ERR no_data\n"
+    :query(scores) if server.is_smooth =>
+      "OK {server.accepted} {scores.map(score => model.smoothed_answer(fit, score)).join(" ")}\n"
     :query(scores) =>
       "OK {server.accepted} {scores.map(score => model.answer(fit, score)).join(" ")}\n"
     :blocks => {
@@ -328,6 +380,12 @@ test "replies during concurrent uploads fit one order of the requests" with scen
 
 test "they do when clients also resize the window and forget" with scenarios {
   with_window(4, () => expect_one_order(model.Server { window: 4 }, any_step_with_window))
+}
+
+test "they do with smoothing too" with scenarios {
+  with_options(["--window", "4", "--smooth"], () => {
+    expect_one_order(model.Server { window: 4, is_smooth: true }, any_step_with_window)
+  })
 }
 
 // Sends a query whose reply is too long to go out unread, and `then` after it. Returns what arrived
@@ -487,6 +545,15 @@ test "a window that isn't digits from 1 to a billion is a bad option" with scena
     size = each("0", "ten", "1000000001", "+5", "-5", "1.5", "1_000", "''", "")
     earlier_listens = Net.listen.calls.size  // The scene has its own.
     expect run_command("--listen 127.0.0.1:8090 --window {size}").exit_code == 2
+    expect Net.listen.calls.size == earlier_listens
+  })
+}
+
+test "--smooth takes no value" with scenarios {
+  scenarios.run(main, autostart: false, () => {
+    option = each("--smooth 3", "--smooth true", "--smooth=3", "--smooth=true", "--smooth=false")
+    earlier_listens = Net.listen.calls.size  // The scene has its own.
+    expect run_command("--listen 127.0.0.1:8090 {option}").exit_code == 2
     expect Net.listen.calls.size == earlier_listens
   })
 }

@@ -62,7 +62,12 @@ fn answer_text(billionths: Int) -> Text {
 }
 
 // A server that takes one change at a time. Each held pair has its number beside it.
-pub data Server { window: WindowSize? = none, accepted: Int = 0, held: List<(Int, Pair)> = [] }
+pub data Server {
+  window: WindowSize? = none,
+  is_smooth: Bool = false,
+  accepted: Int = 0,
+  held: List<(Int, Pair)> = [],
+}
 
 pub fn Server.held_pairs(self) -> List<Pair> { @held.map(((_, pair)) => pair) }
 

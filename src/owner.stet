@@ -24,15 +24,18 @@ pub type Receipt =
 pub shared port Changes = mailbox.Mailbox<Change, Receipt>
 pub shared port Published = Board { latest, publish }
 
-pub data Board { snapshot: Frozen<Snapshot> }
+// With `is_smooth`, each snapshot is smoothed as it's published, so a question does no more work.
+pub data Board { snapshot: Frozen<Snapshot>, is_smooth: Bool = false }
 
-pub fn Board.new(window: WindowSize? = none) -> Board {
-  Board { snapshot: Frozen.of(Snapshot(0, [], window: window)) }
+pub fn Board.new(window: WindowSize? = none, is_smooth: Bool = false) -> Board {
+  Board { snapshot: Frozen.of(Snapshot(0, [], window: window)), is_smooth }
 }
 
 pub fn Board.latest(self) -> Frozen<Snapshot> { @snapshot }
 
-pub fn Board.publish(edit self, take snapshot: Frozen<Snapshot>) { @snapshot = snapshot }
+pub fn Board.publish(edit self, take snapshot: Frozen<Snapshot>) {
+  @snapshot = if @is_smooth { Frozen.of(snapshot.into_owned().smoothed()) } else { snapshot }
+}
 
 // Serves `Changes` until it's canceled.
 pub fn run(window: WindowSize?) {

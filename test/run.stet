@@ -19,15 +19,21 @@ fn main() {
   with_server("64M", check_room_after_forgetting, window: 5_000_000)
   with_server("48M", check_full_of_one_score, window: 1_000_000_000)
   with_server("1G", check_dropping_a_million, window: 1_000_000)
+  with_server("1G", check_smoothing_large_blocks, is_smooth: true)
+  with_server("22M", check_full_of_blocks, is_smooth: true)
 }
 
-fn with_server<E>(memory: Literal, check: fn() fails E, window: Int? = none) {
+fn with_server<E>(
+  memory: Literal,
+  check: fn() fails E,
+  window: Int? = none,
+  is_smooth: Bool = false,
+) {
   program = Env.get("PROGRAM") else panic("PROGRAM isn't set")
-  command = if window is some(size) {
-    exec.any_program(program, ["--listen", "127.0.0.1:{port()}", "--window", "{size}"])
-  } else {
-    exec.any_program(program, ["--listen", "127.0.0.1:{port()}"])
-  }
+  var options: List<Text> = ["--listen", "127.0.0.1:{port()}"]
+  if window is some(size) { options.append(["--window", "{size}"]) }
+  if is_smooth { options.push("--smooth") }
+  command = exec.any_program(program, options)
 
   limit = exec.EnvVar { name: "STET_MEMORY", value: "{memory}" }
   start = exec.Start { output: :pipe, error: :inherit, settings: [limit] }
@@ -325,4 +331,15 @@ fn check_dropping_a_million() {
 
   if answers < 20 { panic("only {answers} questions were answered meanwhile") }
   if client.read_line() != "OK 1010000 0 1000000" { panic("the FORGET wasn't confirmed") }
+}
+
+fn check_smoothing_large_blocks() {
+  var client = Client()
+  for lines in 1..=101 {
+    pair = if lines <= 100 { " 1 0" } else { " 2 1" }
+    client.expect_reply("ADD" + pair.repeat(1000), "OK {lines * 1000}")
+  }
+
+  client.expect_reply("QUERY 1 2", "OK 101000 0.000010000 0.999001996")
+  client.expect_reply("QUERY" + " 2".repeat(32_765), "OK 101000" + " 0.999001996".repeat(32_765))
 }

@@ -189,7 +189,7 @@ fn remove_oldest(edit root: Node, edit queue: PairQueue, count: Int) {
 
 pub fn Fit.snapshot(self) -> Snapshot {
   claim result.accepted == @accepted and result.held == @held().size and result.window == @window
-  claim tallies(result.blocks) == fit_of(tallies(@points()))
+  claim tallies(result.blocks) == fit_of(tallies(@points())) and result.credited is none
 
   proof isotonic.fit_keeps_rules(tallies(@points()))
 

@@ -84,6 +84,7 @@ pub proof fn forgotten_pairs_leave_no_trace(fit: Fit, fresh: Fit, score: Score) 
   require fresh.window is none, fresh.history == fit.held()
   claim fit.snapshot().blocks == fresh.snapshot().blocks
   claim fit.snapshot().calibrate(score) == fresh.snapshot().calibrate(score)
+  claim fit.snapshot().smoothed().calibrate(score) == fresh.snapshot().smoothed().calibrate(score)
 
   order_is_ignored(fit, fresh)
 }

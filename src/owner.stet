@@ -34,6 +34,9 @@ pub fn Board.new(window: WindowSize? = none, is_smooth: Bool = false) -> Board {
 pub fn Board.latest(self) -> Frozen<Snapshot> { @snapshot }
 
 pub fn Board.publish(edit self, take snapshot: Frozen<Snapshot>) {
+  claim @snapshot.value == if @is_smooth { (old snapshot).smoothed() } else { (old snapshot).value }
+  claim @is_smooth == old @is_smooth
+
   @snapshot = if @is_smooth { Frozen.of(snapshot.into_owned().smoothed()) } else { snapshot }
 }
 

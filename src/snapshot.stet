@@ -1,7 +1,8 @@
 // A finished fit, which is all that questions are answered from.
-import ./blocks { Block, Probability }
+import ./blocks { Block, Probability, billionths, tallies }
+import ./isotonic { fit_of }
 import ./pairs { Score }
-import ./smoothing
+import ./smoothing { with_credits }
 import ./window { WindowReport, WindowSize }
 
 // The fit of the last `held` of the first `accepted` pairs.
@@ -14,20 +15,24 @@ pub type Snapshot {
 }
   claim is_whole(@held, @blocks)
   claim is_within(@window, @accepted, @held)
+  claim if @credited is some(credited) { tallies(credited) == fit_of(with_credits(@blocks)) }
 
 // A window limits the pairs that are held, and without one they all are.
 pub spec fn is_within(window: WindowSize?, accepted: Int, held: Int) -> Bool {
   if window is some(size) { held <= size and held <= accepted } else { held == accepted }
 }
 
-// The blocks are in order of score and don't overlap, their means rise, and no pair is missing.
+// The blocks rise, and no pair is missing.
 pub spec fn is_whole(held: Int, all: [Block]) -> Bool {
-  all.sum(block => block.weight) == held
-    and (every block in all { block.low <= block.high })
-    and every at in 1..all.size {
-      all[at - 1].high < all[at].low
-        and all[at - 1].positives * all[at].weight < all[at].positives * all[at - 1].weight
-    }
+  all.sum(block => block.weight) == held and are_rising(all)
+}
+
+// The blocks are in order of score and don't overlap, and their means rise.
+spec fn are_rising(all: [Block]) -> Bool {
+  (every block in all { block.low <= block.high }) and every at in 1..all.size {
+    all[at - 1].high < all[at].low
+      and all[at - 1].positives * all[at].weight < all[at].positives * all[at - 1].weight
+  }
 }
 
 pub fn Snapshot.new(
@@ -44,6 +49,10 @@ pub fn Snapshot.new(
 
 // Returns the same fit, with smoothed answers.
 pub fn Snapshot.smoothed(take self) -> Snapshot {
+  claim result.credited is not none
+  claim result.accepted == old @accepted and result.held == old @held
+  claim result.window == old @window and result.blocks == old @blocks
+
   credited = smoothing.credit_and_pool(@blocks)
   Snapshot { ..self, credited }
 }
@@ -63,38 +72,45 @@ pub fn Snapshot.window_report(self) -> WindowReport? {
 pub fn Snapshot.calibrate(self, score: Score) -> Probability? {
   claim (result is none) == (@held == 0)
   claim if result is some(probability) { 0 <= probability <= 1 }
-  claim every block in @blocks {
-    if @credited is none and block.low <= score <= block.high { result == block.mean() }
+  claim if @credited is not none and result is some(probability) {
+    0.000000001 <= probability <= 0.999999999
   }
 
-  // Between two blocks it's the lower one's mean, and beyond the ends the nearest one's.
-  claim every at in 1..@blocks.size {
-    if @credited is none and @blocks[at - 1].high < score < @blocks[at].low {
-      result == @blocks[at - 1].mean()
-    }
-  }
-
-  claim if @credited is none and @blocks.first() is some(first) and score < first.low {
-    result == first.mean()
-  }
-
-  claim if @credited is none and @blocks.last() is some(last) and score > last.high {
-    result == last.mean()
+  claim if @credited is none and result is some(probability) {
+    is_mean_for(@blocks, score, probability)
   }
 
   if @blocks.is_empty() { return none }
-  proof all_rise(self)
+  proof credited_blocks_rise(self)
   if @credited is some(credited) {
-    smoothing.short_of_certain(block_for(credited, score).mean())
+    smoothing.short_of_certain(mean_for(credited, score))
   } else {
-    block_for(@blocks, score).mean()
+    mean_for(@blocks, score)
   }
 }
 
-// Returns the last block that starts at or below `score`, or the first if they all start above it.
-fn block_for(all: [Block], score: Score) -> Block {
+// It's the mean of the score's block. Between two blocks it's the lower one's, and beyond the ends
+// the nearest one's.
+spec fn is_mean_for(all: [Block], score: Score, mean: Probability) -> Bool {
+  (every block in all {
+    if block.low <= score <= block.high { mean.units == billionths(block) }
+  })
+    and (every at in 1..all.size {
+      if all[at - 1].high < score < all[at].low { mean.units == billionths(all[at - 1]) }
+    })
+    and (if all.first() is some(first) and score < first.low { mean.units == billionths(first) })
+    and (if all.last() is some(last) and score > last.high { mean.units == billionths(last) })
+}
+
+// Returns the mean of the last block that starts at or below `score`, or of the first block if they
+// all start above it.
+fn mean_for(all: [Block], score: Score) -> Probability {
+  proved require not all.is_empty() and are_rising(all)
+  claim is_mean_for(all, score, result)
+
+  proof all_rise(all)
   started = all.partition_point(block => block.low <= score)
-  all[max(started - 1, 0)]
+  all[max(started - 1, 0)].mean()
 }
 
 pub proof fn answers_never_fall(snapshot: Snapshot, lower: Score, higher: Score) {
@@ -102,42 +118,51 @@ pub proof fn answers_never_fall(snapshot: Snapshot, lower: Score, higher: Score)
 
   claim if snapshot.calibrate(lower) is some(a) and snapshot.calibrate(higher) is some(b) { a <= b }
 
-  all_rise(snapshot)
+  credited_blocks_rise(snapshot)
+  all_rise(snapshot.blocks)
+  if snapshot.credited is some(credited) { all_rise(credited) }
+}
+
+proof fn credited_blocks_rise(snapshot: Snapshot) {
+  claim if snapshot.credited is some(credited) {
+    are_rising(credited) and credited.is_empty() == snapshot.blocks.is_empty()
+  }
+
+  isotonic.fit_keeps_rules(with_credits(snapshot.blocks))
 }
 
 // What holds of neighbors holds of any two blocks, and survives rounding.
-proof fn all_rise(snapshot: Snapshot) {
-  claim every i in 0..snapshot.blocks.size {
-    every j in i + 1..snapshot.blocks.size {
-      snapshot.blocks[i].high < snapshot.blocks[j].low
-        and blocks.billionths(snapshot.blocks[i]) <= blocks.billionths(snapshot.blocks[j])
+proof fn all_rise(all: [Block]) {
+  require are_rising(all)
+  claim every i in 0..all.size {
+    every j in i + 1..all.size {
+      all[i].high < all[j].low and billionths(all[i]) <= billionths(all[j])
     }
   }
 
-  prove every i in 0..snapshot.blocks.size {
-    every j in i + 1..snapshot.blocks.size {
-      snapshot.blocks[i].high < snapshot.blocks[j].low
-        and blocks.billionths(snapshot.blocks[i]) <= blocks.billionths(snapshot.blocks[j])
+  prove every i in 0..all.size {
+    every j in i + 1..all.size {
+      all[i].high < all[j].low and billionths(all[i]) <= billionths(all[j])
     }
   } by {
-    two_rise(snapshot, i, j)
+    two_rise(all, i, j)
   }
 }
 
-proof fn two_rise(snapshot: Snapshot, i: Int, j: Int) {
-  require 0 <= i < j < snapshot.blocks.size
+proof fn two_rise(all: [Block], i: Int, j: Int) {
+  require are_rising(all), 0 <= i < j < all.size
   decreases j
-  claim snapshot.blocks[i].high < snapshot.blocks[j].low
-  claim blocks.billionths(snapshot.blocks[i]) <= blocks.billionths(snapshot.blocks[j])
+  claim all[i].high < all[j].low
+  claim billionths(all[i]) <= billionths(all[j])
 
-  rounding_keeps_order(snapshot.blocks[j - 1], snapshot.blocks[j])
-  if i < j - 1 { two_rise(snapshot, i, j - 1) }
+  rounding_keeps_order(all[j - 1], all[j])
+  if i < j - 1 { two_rise(all, i, j - 1) }
 }
 
 proof fn rounding_keeps_order(a: Block, b: Block) {
   require a.positives * b.weight <= b.positives * a.weight
-  claim blocks.billionths(a) <= blocks.billionths(b)
+  claim billionths(a) <= billionths(b)
 
-  units = blocks.billionths(a)
+  units = billionths(a)
   prove (2 * units - 1) * a.weight * b.weight <= 2_000_000_000 * b.positives * a.weight
 }

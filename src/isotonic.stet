@@ -42,6 +42,20 @@ pub spec fn scores_rise(all: [Tally]) -> Bool {
     and (every at in 1..all.size { all[at - 1].high < all[at].low })
 }
 
+// No earlier mean is higher than the one at `at`, and no later one is lower.
+pub spec fn is_in_order(all: [Tally], at: Int) -> Bool {
+  0 <= at < all.size
+    and (every earlier in 0..at { not is_lower(all[at], all[earlier]) })
+    and every later in at + 1..all.size { not is_lower(all[later], all[at]) }
+}
+
+// `tally` covers the point's scores, and has the same mean.
+pub spec fn stands_for(tally: Tally, point: Tally) -> Bool {
+  tally.low <= point.low
+    and point.high <= tally.high
+    and tally.positives * point.weight == point.positives * tally.weight
+}
+
 pub spec fn total_weight(all: [Tally]) -> Int { all.sum(tally => tally.weight) }
 
 // The sum of `f(score, outcome)` over the tallies' pairs, with each taken to have its tally's

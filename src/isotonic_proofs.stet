@@ -121,3 +121,90 @@ pub proof fn sum_of_one_block(fit: [Tally], at: Int, f: fn(Int, Int) -> Int) {
 
   claim sum_over(fit, f) == sum_over([fit[at]], f)
 }
+
+// Every block starts where one of the points does.
+pub proof fn fit_starts_at_points(points: [Tally]) {
+  claim every tally in fit_of(points) {
+    any point in points { point.low == tally.low }
+  }
+
+  if points.last() is some(last) {
+    fit_starts_at_points(points[..points.size - 1])
+    push_keeps_starts(fit_of(points[..points.size - 1]), last)
+  }
+}
+
+proof fn push_keeps_starts(fit: [Tally], next: Tally) {
+  claim every tally in pushed(fit, next) {
+    tally.low == next.low or any other in fit { other.low == tally.low }
+  }
+
+  if fit.last() is some(last) { push_keeps_starts(fit[..fit.size - 1], merged(last, next)) }
+}
+
+// Pooling changes only the means that are out of order.
+pub proof fn point_in_order_keeps_mean(points: [Tally], at: Int) {
+  require have_weight(points), scores_rise(points), 0 <= at < points.size, is_in_order(points, at)
+  claim any tally in fit_of(points) { stands_for(tally, points[at]) }
+
+  rest = points[..points.size - 1]
+  fit_keeps_rules(rest)
+  if at == rest.size {
+    fit_stays_below(rest, points[at])
+    push_from_below(fit_of(rest), points[at], points[at])
+  } else {
+    point_in_order_keeps_mean(rest, at)
+    push_from_above(fit_of(rest), points[rest.size], points[at])
+  }
+}
+
+proof fn fit_stays_below(points: [Tally], limit: Tally) {
+  require every point in points { not is_lower(limit, point) }
+  claim every tally in fit_of(points) { not is_lower(limit, tally) }
+
+  if points.last() is some(last) {
+    fit_stays_below(points[..points.size - 1], limit)
+    push_stays_below(fit_of(points[..points.size - 1]), last, limit)
+  }
+}
+
+proof fn push_stays_below(fit: [Tally], next: Tally, limit: Tally) {
+  require not is_lower(limit, next), every tally in fit { not is_lower(limit, tally) }
+  claim every tally in pushed(fit, next) { not is_lower(limit, tally) }
+
+  if fit.last() is some(last) {
+    push_stays_below(fit[..fit.size - 1], merged(last, next), limit)
+  }
+}
+
+// With no higher mean before it, `next` only merges with equal ones.
+proof fn push_from_below(fit: [Tally], next: Tally, point: Tally) {
+  require have_weight(fit), next.weight >= 1, point.weight >= 1, scores_rise(fit + [next])
+  require stands_for(next, point), every tally in fit { not is_lower(point, tally) }
+  claim any tally in pushed(fit, next) { stands_for(tally, point) }
+
+  if fit.last() is some(last) and not is_lower(last, next) {
+    prove not is_lower(last, point)
+    push_from_below(fit[..fit.size - 1], merged(last, next), point)
+  }
+}
+
+// A mean that's no lower than the point's can't pull the point's block down.
+proof fn push_from_above(fit: [Tally], next: Tally, point: Tally) {
+  require have_weight(fit), next.weight >= 1, point.weight >= 1, scores_rise(fit + [next])
+  require means_rise(fit), not is_lower(next, point), any tally in fit { stands_for(tally, point) }
+  claim any tally in pushed(fit, next) { stands_for(tally, point) }
+
+  if fit.last() is some(last) and not is_lower(last, next) {
+    rest = fit[..fit.size - 1]
+    prove not is_lower(last, point)
+    if stands_for(last, point) {
+      prove not is_lower(point, next)
+      prove stands_for(merged(last, next), point)
+      prove if rest.last() is some(before) { is_lower(before, merged(last, next)) }
+      prove pushed(rest, merged(last, next)) == rest + [merged(last, next)]
+    } else {
+      push_from_above(rest, merged(last, next), point)
+    }
+  }
+}

@@ -80,6 +80,12 @@ pub fn Snapshot.calibrate(self, score: Score) -> Probability? {
     is_mean_for(@blocks, score, probability)
   }
 
+  claim if @credited is some(credited) and result is some(probability) {
+    are_rising(credited)
+      and not credited.is_empty()
+      and probability.units == min(max(mean_for(credited, score).units, 1), 999_999_999)
+  }
+
   if @blocks.is_empty() { return none }
   proof credited_blocks_rise(self)
   if @credited is some(credited) {
@@ -121,6 +127,48 @@ pub proof fn answers_never_fall(snapshot: Snapshot, lower: Score, higher: Score)
   credited_blocks_rise(snapshot)
   all_rise(snapshot.blocks)
   if snapshot.credited is some(credited) { all_rise(credited) }
+}
+
+// A block gets its own credited mean, unless that's out of order with another block's.
+pub proof fn smoothing_adds_one_of_each(snapshot: Snapshot, at: Int, score: Score) {
+  require snapshot.credited is not none, isotonic.is_in_order(with_credits(snapshot.blocks), at)
+  require snapshot.blocks[at].low <= score <= snapshot.blocks[at].high
+
+  spec weight = snapshot.blocks[at].weight + 2
+  spec rounded = (2_000_000_000 * (snapshot.blocks[at].positives + 1) + weight) / (2 * weight)
+  claim snapshot.calibrate(score)?.units == min(max(rounded, 1), 999_999_999)
+
+  credited_blocks_rise(snapshot)
+  point = smoothing.with_credit(snapshot.blocks[at])
+  isotonic.point_in_order_keeps_mean(with_credits(snapshot.blocks), at)
+  if snapshot.credited is some(credited) {
+    prove any block in credited { isotonic.stands_for(blocks.tally(block), point) }
+    prove every block in credited {
+      if isotonic.stands_for(blocks.tally(block), point) { billionths(block) == rounded }
+    } by {
+      equal_means_round_alike(block, point.positives, point.weight)
+    }
+  }
+}
+
+// Smoothed or not, an answer changes only where a block other than the first starts. So between two
+// blocks it's the lower one's, and beyond the ends the nearest one's.
+pub proof fn answers_change_only_at_blocks(snapshot: Snapshot, lower: Score, higher: Score) {
+  require lower <= higher
+  require every at in 1..snapshot.blocks.size { not (lower < snapshot.blocks[at].low <= higher) }
+  claim snapshot.calibrate(lower) == snapshot.calibrate(higher)
+
+  credited_blocks_rise(snapshot)
+  all_rise(snapshot.blocks)
+  if snapshot.credited is some(credited) {
+    all_rise(credited)
+    isotonic.fit_starts_at_points(with_credits(snapshot.blocks))
+    prove every block in credited {
+      any other in snapshot.blocks { other.low == block.low }
+    }
+
+    prove every at in 1..credited.size { not (lower < credited[at].low <= higher) }
+  }
 }
 
 proof fn credited_blocks_rise(snapshot: Snapshot) {
@@ -165,4 +213,18 @@ proof fn rounding_keeps_order(a: Block, b: Block) {
 
   units = billionths(a)
   prove (2 * units - 1) * a.weight * b.weight <= 2_000_000_000 * b.positives * a.weight
+}
+
+proof fn equal_means_round_alike(block: Block, positives: Int, weight: Int) {
+  require 0 <= positives, weight >= 1
+  claim if block.positives * weight == positives * block.weight {
+    billionths(block) == (2_000_000_000 * positives + weight) / (2 * weight)
+  }
+
+  units = billionths(block)
+  if block.positives * weight == positives * block.weight {
+    prove (2 * units - 1) * block.weight * weight <= 2_000_000_000 * positives * block.weight
+    prove (2 * units + 1) * block.weight * weight > 2_000_000_000 * positives * block.weight
+    prove (2 * units - 1) * weight <= 2_000_000_000 * positives < (2 * units + 1) * weight
+  }
 }

@@ -184,7 +184,6 @@ proof fn push_from_below(fit: [Tally], next: Tally, point: Tally) {
   claim any tally in pushed(fit, next) { stands_for(tally, point) }
 
   if fit.last() is some(last) and not is_lower(last, next) {
-    prove not is_lower(last, point)
     push_from_below(fit[..fit.size - 1], merged(last, next), point)
   }
 }
@@ -195,16 +194,7 @@ proof fn push_from_above(fit: [Tally], next: Tally, point: Tally) {
   require means_rise(fit), not is_lower(next, point), any tally in fit { stands_for(tally, point) }
   claim any tally in pushed(fit, next) { stands_for(tally, point) }
 
-  if fit.last() is some(last) and not is_lower(last, next) {
-    rest = fit[..fit.size - 1]
-    prove not is_lower(last, point)
-    if stands_for(last, point) {
-      prove not is_lower(point, next)
-      prove stands_for(merged(last, next), point)
-      prove if rest.last() is some(before) { is_lower(before, merged(last, next)) }
-      prove pushed(rest, merged(last, next)) == rest + [merged(last, next)]
-    } else {
-      push_from_above(rest, merged(last, next), point)
-    }
+  if fit.last() is some(last) and not is_lower(last, next) and not stands_for(last, point) {
+    push_from_above(fit[..fit.size - 1], merged(last, next), point)
   }
 }

@@ -20,9 +20,7 @@ pub fn credit_and_pool(all: [Block]) -> List<Block> {
 
   var pooled = List<Block>()
   pooled.reserve_exact(all.size)
-  for at, block in all {
-    invariant tallies(pooled) == fit_of(with_credits(all[..at]))
-
+  for block in all {
     credited = Block { ..block, weight: block.weight + 2, positives: block.positives + 1 }
     blocks.push_pooled(edit pooled, credited)
   }

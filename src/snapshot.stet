@@ -68,6 +68,7 @@ pub fn Snapshot.window_report(self) -> WindowReport? {
   WindowReport { accepted: @accepted, held: @held, size: try @window }
 }
 
+// Returns the mean of the score's block, or of its credited block if the snapshot is smoothed.
 // Returns none if no pairs are held.
 pub fn Snapshot.calibrate(self, score: Score) -> Probability? {
   claim (result is none) == (@held == 0)
@@ -138,11 +139,9 @@ pub proof fn smoothing_adds_one_of_each(snapshot: Snapshot, at: Int, score: Scor
   spec rounded = (2_000_000_000 * (snapshot.blocks[at].positives + 1) + weight) / (2 * weight)
   claim snapshot.calibrate(score)?.units == min(max(rounded, 1), 999_999_999)
 
-  credited_blocks_rise(snapshot)
   point = smoothing.with_credit(snapshot.blocks[at])
   isotonic.point_in_order_keeps_mean(with_credits(snapshot.blocks), at)
   if snapshot.credited is some(credited) {
-    prove any block in credited { isotonic.stands_for(blocks.tally(block), point) }
     prove every block in credited {
       if isotonic.stands_for(blocks.tally(block), point) { billionths(block) == rounded }
     } by {
@@ -223,8 +222,6 @@ proof fn equal_means_round_alike(block: Block, positives: Int, weight: Int) {
 
   units = billionths(block)
   if block.positives * weight == positives * block.weight {
-    prove (2 * units - 1) * block.weight * weight <= 2_000_000_000 * positives * block.weight
     prove (2 * units + 1) * block.weight * weight > 2_000_000_000 * positives * block.weight
-    prove (2 * units - 1) * weight <= 2_000_000_000 * positives < (2 * units + 1) * weight
   }
 }

@@ -40,6 +40,20 @@ When a new model ships, send `FORGET` with the number of the old model's last pa
 
 A held pair takes 90 to 120 bytes if the scores all differ, and under 30 if there are few of them, however many pairs have passed through. Choose a size whose pairs fit in 70% of the memory limit, or uploads will get `ERR full` until `WINDOW size` or `FORGET` makes room.
 
+## Never answering with certainty
+With `--smooth`, which works with or without `--window`, `QUERY` credits each block with one more positive pair and one more negative pair than it holds. The answer is `(positives + 1) / (weight + 2)`, rounded to nine places and kept from 0.000000001 to 0.999999999. So 3 positives in 8 pairs count as 4 in 10, or 0.400000000, and 1 in 1 counts as 2 in 3. `BLOCKS`, `n` and `held` still show only the real pairs.
+
+The credit moves a small block further than a large one, which could give a higher score a lower answer. Where it would, neighbors are pooled, credits and all, until the answers no longer fall. That's common at the ends of the range. A block whose credited mean is in order with all the others keeps it.
+
+    tmp/main --listen 127.0.0.1:7070 --smooth
+
+| A block's positives and weight | With its credit | The answer |
+|-|-|-|
+| 0 in 1 | 1 in 3 | 0.200000000, which is 3 in 15, pooled with the next |
+| 1 in 10 | 2 in 12 | 0.200000000 |
+| 3 in 8 | 4 in 10 | 0.400000000 |
+| 1 in 1 | 2 in 3 | 0.666666667 |
+
 ## The protocol
 A request is one line of up to 65,536 bytes. You may send many before you read, but keep reading, since the server waits for a client that doesn't. Read every reply before you close, or uploads may be dropped. A score is any decimal number in a 64-bit float's range, such as `-2.5` or `1e-7`, and an outcome is `0` or `1`.
 
@@ -54,7 +68,7 @@ A request is one line of up to 65,536 bytes. You may send many before you read, 
 
 `n` is the number of pairs ever accepted, held or not. Two replies with the same `n` may differ if a `WINDOW size` or a `FORGET` came between them, or a restart. Otherwise they come from the same fit. Those two requests take their turn with the uploads, and questions (`QUERY`, `BLOCKS` and a plain `WINDOW`) don't wait for other clients' turns.
 
-A score gets the mean of its block, to nine places. Between two blocks it gets the lower one's, and beyond the ends the nearest one's.
+A score gets the mean of its block, to nine places, or with `--smooth` its block's smoothed answer. Between two blocks it gets the lower one's, and beyond the ends the nearest one's.
 
 | Error | Meaning | The connection |
 |-|-|-|
@@ -73,11 +87,14 @@ The fit (src/fit.stet and src/fit_proofs.stet):
 - Each held pair is counted once. A block's weight and positives count exactly the held pairs whose scores are from its `low` to its `high`.
 - The blocks are the isotonic fit. Of all the answers that never fall as the score rises, none have less squared error on the held pairs than the blocks' exact means. That's against any answers that are fractions, and before the means are rounded.
 - The blocks are exactly what the textbook algorithm (src/isotonic.stet) gives. The same pairs give the same blocks, in whatever order they came.
-- A forgotten pair leaves no trace. The blocks and probabilities are those of a fit without a window that was given only the held pairs.
+- A forgotten pair leaves no trace. The blocks and probabilities, smoothed or not, are those of a fit without a window that was given only the held pairs.
 
-Answers (src/snapshot.stet):
-- A snapshot that holds any pairs has an answer for every score. It's between 0 and 1, and never falls as the score rises.
-- For a score inside a block, it's that block's mean, rounded to nine places. Between two blocks it's the lower one's, and beyond the ends the nearest one's.
+Answers (src/snapshot.stet and src/smoothing.stet):
+- A snapshot that holds any pairs has an answer for every score. It's between 0 and 1, and never falls as the score rises, smoothed or not.
+- Without smoothing, a score inside a block gets that block's mean, rounded to nine places.
+- A smoothed answer is from 0.000000001 to 0.999999999. Within those limits, it's the rounded mean that the textbook algorithm gives when it pools the credited blocks. That's the block's own credited mean, unless an earlier block's is higher or a later one's is lower.
+- Either way, a score between two blocks gets the lower one's answer, and one beyond the ends the nearest one's.
+- Smoothing a snapshot leaves its blocks, counts and window as they were. Each snapshot is smoothed as it's published if smoothing is on, and is otherwise published unchanged.
 
 Requests (src/protocol.stet, src/talk.stet and src/owner.stet):
 - When an `ADD` or `QUERY` line is read without an error, its pairs or scores are just the line's words, in order. For `WINDOW size` or `FORGET`, the number is what its digits spell, or 2^63 for a `FORGET` of more than that.
@@ -93,13 +110,13 @@ Each of those is about one step of a request, and a call that doesn't panic. How
 ## What's only tested
 - That replies to concurrent clients fit one order of the requests, that an upload, a `WINDOW size` or a `FORGET` is seen whole or not at all, and that a confirmed one is in every later answer.
 - That each line is passed to the right step, and that a reply's text says what its snapshot holds.
-- That every valid line is accepted, which error a bad one gets, which values `--window` takes, that a word becomes the right score, and that scores keep the order of their numbers.
+- That every valid line is accepted, which error a bad one gets, which values `--window` takes, that `--smooth` takes none and turns smoothing on, that a word becomes the right score, and that scores keep the order of their numbers.
 - That other requests get a turn during a large upload, or while many pairs are dropped. That the fit's task ends once it's canceled, so that a half-done drop is never published.
 - That the fit's memory grows in small steps, and that a slow reader holds little.
 - That a window's memory follows the pairs held, and that forgetting makes room on a full server.
 - Shutdown, exit codes, the 60 s timeouts, the longest lines, and a server that has no memory left for pairs or no room for a connection.
 
-The tests also compare the blocks with a model that finds them another way.
+The tests also compare the blocks and the smoothed answers with a model that finds them another way.
 
 ## What's checked at run time
 Overflow of a count, which would take 2^63 pairs, the depth of the fit's tree, that a pair that's being forgotten is found there, and that a few numbers are in range, such as a score's bits and a mean. If one of those checks failed, it would end the connection, or the whole server if it was in the fit.
@@ -108,3 +125,5 @@ Overflow of a count, which would take 2^63 pairs, the depth of the fit's tree, t
 With five million different scores, one core took about 110,000 pairs a second in lines of 1,000, or 45,000 a second in lines of one. A query waited 1 to 2 ms meanwhile, and at worst 10 ms. Those scores made a few hundred blocks. With 19,000 blocks, lines of one ran at 1,000 to 2,000 a second.
 
 A full window of a million different scores took 90,000 to 170,000 pairs a second in lines of 1,000. Dropping all million took 2 to 3 s, during which uploads waited, and a question waited under 3 ms.
+
+`--smooth` made no measurable difference to queries, or to uploads with a few hundred blocks. It adds about 8 ns a block to each change. So with 19,000 blocks, lines of one ran about 15% slower, or at half the speed if they all had the highest score.

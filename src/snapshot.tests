@@ -11,7 +11,9 @@ fn smoothed_answers(counts: [(Int, Int)]) -> List<Text> {
   all.filter_map(block => snapshot.calibrate(block.low)).map(probability => "{probability}")
 }
 
-expect smoothed_answers([(3, 8), (1, 1)]) == ["0.400000000", "0.666666667"]
+// README.md's example
+expect smoothed_answers([(0, 1), (1, 10), (3, 8), (1, 1)])
+  == ["0.200000000", "0.200000000", "0.400000000", "0.666666667"]
 
 test "blocks whose credited means would fall share an answer, and the others keep their own" {
   expect smoothed_answers([(0, 1), (1, 10), (1, 2)])

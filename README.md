@@ -81,37 +81,41 @@ A score gets the mean of its block, to nine places, or with `--smooth` its block
 | `ERR busy` | There's no room for the connection | is closed |
 
 ## What's proved
+A *snapshot* is a finished copy of the fit, which questions are answered from. A *change* is an upload, a `WINDOW size` or a `FORGET`.
+
+These rules are proved of the separate steps, such as reading a line, making a change or working out an answer, when the step doesn't panic. The code that joins the steps is only tested. It passes on the options, picks the step for each request, carries requests between connections and the fit, and writes the answers as text.
+
 The fit (src/fit.stet and src/fit_proofs.stet):
 - In every snapshot, the blocks are in order and don't overlap, their exact means rise, and their weights sum to the number of pairs held.
-- The held pairs are the latest ones added, and never more than the window's size. Without a window, they're all of them.
+- The held pairs are the latest ones added, and never more than the window's size. Without a window, every pair is held.
 - Each held pair is counted once. A block's weight and positives count exactly the held pairs whose scores are from its `low` to its `high`.
-- The blocks are the isotonic fit. Of all the answers that never fall as the score rises, none have less squared error on the held pairs than the blocks' exact means. That's against any answers that are fractions, and before the means are rounded.
-- The blocks are exactly what the textbook algorithm (src/isotonic.stet) gives. The same pairs give the same blocks, in whatever order they came.
-- A forgotten pair leaves no trace. The blocks and probabilities, smoothed or not, are those of a fit without a window that was given only the held pairs.
+- The blocks are the isotonic fit. No answers that never fall as the score rises have less squared error on the held pairs than the blocks' means, before rounding or smoothing.
+- The blocks are exactly what the textbook algorithm (pool adjacent violators, in src/isotonic.stet) gives. The same held pairs give the same blocks, in whatever order they came.
+- A forgotten pair leaves no trace in the blocks or the probabilities, smoothed or not. They're those of a new fit that was given only the held pairs.
 
 Answers (src/snapshot.stet and src/smoothing.stet):
 - A snapshot that holds any pairs has an answer for every score. It's between 0 and 1, and never falls as the score rises, smoothed or not.
 - Without smoothing, a score inside a block gets that block's mean, rounded to nine places.
-- A smoothed answer is from 0.000000001 to 0.999999999. Within those limits, it's the rounded mean that the textbook algorithm gives when it pools the credited blocks. That's the block's own credited mean, unless an earlier block's is higher or a later one's is lower.
-- Either way, a score between two blocks gets the lower one's answer, and one beyond the ends the nearest one's.
-- Smoothing a snapshot leaves its blocks, counts and window as they were. Each snapshot is smoothed as it's published if smoothing is on, and is otherwise published unchanged.
+- With smoothing, it gets `(positives + 1) / (weight + 2)` of its block, unless that's higher for an earlier block or lower for a later one. Then the blocks are pooled, credits and all, by the textbook algorithm.
+- A smoothed answer is rounded to nine places, and kept from 0.000000001 to 0.999999999.
+- Smoothed or not, a score between two blocks gets the lower one's answer, and one beyond the ends the nearest one's.
+- With smoothing on, every snapshot that a change makes is smoothed, and with it off, none is. Smoothing leaves the blocks, counts and window as they were.
 
 Requests (src/protocol.stet, src/talk.stet and src/owner.stet):
-- When an `ADD` or `QUERY` line is read without an error, its pairs or scores are just the line's words, in order. For `WINDOW size` or `FORGET`, the number is what its digits spell, or 2^63 for a `FORGET` of more than that.
-- An upload, a `WINDOW size` or a `FORGET` is handed once to the task that holds the fit, and the reply to it is what that task said.
-- That task takes an upload whole or not at all. It refuses one only when it's told that memory is short, and then nothing changes. Otherwise it publishes the fit with all of the upload's pairs before it confirms them, having forgotten just those that no longer fit in the window.
-- It refuses a `WINDOW size` or a `FORGET` only when there's no window, or the number is above `n`, and then nothing changes. Otherwise it forgets just the pairs that it should, brings none back, and publishes that fit before it reports on it. If it's canceled partway, that request publishes nothing.
-- It publishes no other fit, and no other code changes the fit or publishes one.
-- The code that writes the reply to a question gets the latest snapshot exactly once, however slowly the reply is read.
-- That reply is sent before its connection waits on a later upload, `WINDOW size` or `FORGET`.
-
-Each of those is about one step of a request, and a call that doesn't panic. How the steps are joined up, across tasks and sockets, is only tested.
+- When an `ADD` or `QUERY` line is read without an error, no word of it is dropped, repeated or misplaced. Turning a word into the right score is only tested.
+- The number after `WINDOW` or `FORGET` is what its digits spell. For `FORGET`, one above 2^63 is read as 2^63, which is also too far.
+- A change is handed to the fit once, and the reply is the result that came back.
+- An upload is taken whole, or refused with nothing changed. It's refused only when the memory check says that there's no room. It pushes out just the pairs that no longer fit in the window.
+- A `WINDOW size` or a `FORGET` forgets just the pairs that it should, and brings none back. It's refused only when there's no window, or `FORGET`'s number is above `n`, and then nothing changes.
+- A change's snapshot is in place before the change is confirmed, and has all of the change. A change that's refused, or cut short by a shutdown, makes no snapshot. Nothing but a change alters the pairs held or replaces the snapshot.
+- The reply to a question fetches a snapshot just once, however slowly it's read. That this is the latest snapshot is only tested.
+- That reply is sent before its connection waits on a later change.
 
 ## What's only tested
 - That replies to concurrent clients fit one order of the requests, that an upload, a `WINDOW size` or a `FORGET` is seen whole or not at all, and that a confirmed one is in every later answer.
 - That each line is passed to the right step, and that a reply's text says what its snapshot holds.
-- That every valid line is accepted, which error a bad one gets, which values `--window` takes, that `--smooth` takes none and turns smoothing on, that a word becomes the right score, and that scores keep the order of their numbers.
-- That other requests get a turn during a large upload, or while many pairs are dropped. That the fit's task ends once it's canceled, so that a half-done drop is never published.
+- That every valid line is accepted, which error a bad one gets, which values `--window` takes and that it sets the window's size, that `--smooth` takes none and turns smoothing on, that a word becomes the right score, and that scores keep the order of their numbers.
+- That other requests get a turn during a large upload, or while many pairs are dropped. That no change follows one that a shutdown cut short, so that a half-done drop is never seen.
 - That the fit's memory grows in small steps, and that a slow reader holds little.
 - That a window's memory follows the pairs held, and that forgetting makes room on a full server.
 - Shutdown, exit codes, the 60 s timeouts, the longest lines, and a server that has no memory left for pairs or no room for a connection.

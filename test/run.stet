@@ -1,11 +1,8 @@
 // Checks the built server on real sockets, at the largest sizes and with no room left. PROGRAM
 // is its path, and PORT is a free port.
-import exec
-import net
 import random
-import settings
 import tasks
-import server/listener
+import ./harness { Client, integer, number, random_upload, with_server }
 
 fn main() {
   with_server("1G", check_longest_lines)
@@ -21,88 +18,6 @@ fn main() {
   with_server("1G", check_dropping_a_million, window: 1_000_000)
   with_server("1G", check_smoothing_large_blocks, is_smooth: true)
   with_server("22M", check_full_of_blocks, is_smooth: true)
-}
-
-fn with_server<E>(
-  memory: Literal,
-  check: fn() fails E,
-  window: Int? = none,
-  is_smooth: Bool = false,
-) {
-  program = Env.get("PROGRAM") else panic("PROGRAM isn't set")
-  var options: List<Text> = ["--listen", "127.0.0.1:{port()}"]
-  if window is some(size) { options.append(["--window", "{size}"]) }
-  if is_smooth { options.push("--smooth") }
-  command = exec.any_program(program, options)
-
-  limit = exec.EnvVar { name: "STET_MEMORY", value: "{memory}" }
-  start = exec.Start { output: :pipe, error: :inherit, settings: [limit] }
-  :started(server) = exec.start(command, start) else panic("the server didn't start")
-  if Exec.stream(server, :output)?.next() is none { panic("the server didn't start") }
-
-  check()
-  if exec.stop(server, :term, 10s) is not :exited(0) { panic("the server didn't stop cleanly") }
-}
-
-fn port() -> net.Port { settings.port("PORT") else panic("PORT isn't set") }
-
-type Client { socket: net.Conn, connection: listener.Connection }
-
-fn Client.new() -> Client {
-  socket = net.connect("127.0.0.1", port())
-  connection = listener.wrap_outgoing(socket.id(), 30s)
-  Client { socket, connection }
-}
-
-fn Client.read_line(edit self) -> Text { @connection.read_line(1 << 20).utf8_lossy() }
-
-fn Client.ask(edit self, request: Str) -> Text {
-  @connection.send("{request}\n")
-  @read_line()
-}
-
-fn Client.expect_reply(edit self, request: Str, expected: Str) {
-  reply = @ask(request)
-  if reply != expected {
-    panic("expected {expected.first_bytes(80)}, got {reply.first_bytes(80)}")
-  }
-}
-
-fn Client.expect_closed(edit self) {
-  line = @read_line() catch :closed { return }
-  panic("expected the connection to close, got {line.first_bytes(80)}")
-}
-
-// Asks for the blocks, checks the rules, and returns how many pairs they hold.
-fn Client.check_blocks(edit self) -> Int {
-  header = @ask("BLOCKS")
-  ["OK", accepted, count] = header.words().list() else panic("bad header {header}")
-  var total = 0, last_mean = -1.0
-  for _ in 0..integer(count) {
-    line = @read_line()
-    [_, _, weight, _, mean] = line.words().list() else panic("bad block {line}")
-    if number(mean) < last_mean { panic("a mean fell") }
-    last_mean = number(mean)
-    total += integer(weight)
-  }
-
-  if total != integer(accepted) { panic("the weights sum to {total}, and not {accepted}") }
-  total
-}
-
-fn integer(word: Str) -> Int { word.to_int() else panic("{word} isn't an integer") }
-
-fn number(word: Str) -> F64 { word.to_float() else panic("{word} isn't a number") }
-
-// A thousand pairs, in which a score's true probability is its square.
-fn random_upload(edit rng: random.Rng) -> Text {
-  var line = "ADD"
-  for _ in 0..1000 {
-    score = rng.float()
-    line.add(" {score} {if rng.float() < score * score { 1 } else { 0 }}")
-  }
-
-  line
 }
 
 fn check_longest_lines() {
@@ -127,8 +42,7 @@ fn check_unread_receipts() {
 
 fn send_and_leave(requests: Str) {
   var client = Client()
-  client.connection.send(requests)
-  client.connection.flush()
+  client.send(requests)
 }
 
 // Fifty clients upload half a million pairs in all, and ask questions in between.
@@ -260,19 +174,6 @@ fn check_moving_scores() {
   }
 }
 
-// Uploads until a line is refused, and returns that line and the last count that was confirmed.
-fn Client.fill(edit self, edit rng: random.Rng) -> (Text, Int) {
-  var accepted = 0
-  for _ in 0..5000 {
-    line = random_upload(edit rng)
-    reply = @ask(line)
-    if reply == "ERR full" { return (line, accepted) }
-    accepted = integer(reply.trim_prefix("OK "))
-  }
-
-  panic("the memory never filled")
-}
-
 fn check_room_after_forgetting() {
   var client = Client(), rng = random.new(1)
   (refused, first) = client.fill(edit rng)
@@ -316,8 +217,7 @@ fn check_dropping_a_million() {
 
   before = analyst.ask("QUERY 0.5")
 
-  client.connection.send("FORGET 1010000\n")
-  client.connection.flush()
+  client.send("FORGET 1010000\n")
   var answers = 0
   loop {
     asked = Clock.monotonic()

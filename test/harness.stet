@@ -1,0 +1,106 @@
+// Starts the built server for the scripts beside this file, and talks to it.
+import exec
+import net
+import random
+import settings
+import server/listener
+
+pub fn with_server<E>(
+  memory: Literal,
+  check: fn() fails E,
+  window: Int? = none,
+  is_smooth: Bool = false,
+) {
+  program = Env.get("PROGRAM") else panic("PROGRAM isn't set")
+  var options: List<Text> = ["--listen", "127.0.0.1:{port()}"]
+  if window is some(size) { options.append(["--window", "{size}"]) }
+  if is_smooth { options.push("--smooth") }
+  command = exec.any_program(program, options)
+
+  limit = exec.EnvVar { name: "STET_MEMORY", value: "{memory}" }
+  start = exec.Start { output: :pipe, error: :inherit, settings: [limit] }
+  :started(server) = exec.start(command, start) else panic("the server didn't start")
+  if Exec.stream(server, :output)?.next() is none { panic("the server didn't start") }
+
+  check()
+  if exec.stop(server, :term, 10s) is not :exited(0) { panic("the server didn't stop cleanly") }
+}
+
+fn port() -> net.Port { settings.port("PORT") else panic("PORT isn't set") }
+
+pub type Client { socket: net.Conn, connection: listener.Connection }
+
+pub fn Client.new() -> Client {
+  socket = net.connect("127.0.0.1", port())
+  connection = listener.wrap_outgoing(socket.id(), 30s)
+  Client { socket, connection }
+}
+
+pub fn Client.read_line(edit self) -> Text { @connection.read_line(1 << 20).utf8_lossy() }
+
+pub fn Client.send(edit self, requests: Str) {
+  @connection.send(requests)
+  @connection.flush()
+}
+
+pub fn Client.ask(edit self, request: Str) -> Text {
+  @connection.send("{request}\n")
+  @read_line()
+}
+
+pub fn Client.expect_reply(edit self, request: Str, expected: Str) {
+  reply = @ask(request)
+  if reply != expected {
+    panic("expected {expected.first_bytes(80)}, got {reply.first_bytes(80)}")
+  }
+}
+
+pub fn Client.expect_closed(edit self) {
+  line = @read_line() catch :closed { return }
+  panic("expected the connection to close, got {line.first_bytes(80)}")
+}
+
+// Asks for the blocks, checks the rules, and returns how many pairs they hold.
+pub fn Client.check_blocks(edit self) -> Int {
+  header = @ask("BLOCKS")
+  ["OK", accepted, count] = header.words().list() else panic("bad header {header}")
+  var total = 0, last_mean = -1.0
+  for _ in 0..integer(count) {
+    line = @read_line()
+    [_, _, weight, _, mean] = line.words().list() else panic("bad block {line}")
+    if number(mean) < last_mean { panic("a mean fell") }
+    last_mean = number(mean)
+    total += integer(weight)
+  }
+
+  if total != integer(accepted) { panic("the weights sum to {total}, and not {accepted}") }
+  total
+}
+
+pub fn integer(word: Str) -> Int { word.to_int() else panic("{word} isn't an integer") }
+
+pub fn number(word: Str) -> F64 { word.to_float() else panic("{word} isn't a number") }
+
+// A thousand pairs, in which a score's true probability is its square.
+pub fn random_upload(edit rng: random.Rng) -> Text {
+  var line = "ADD"
+  for _ in 0..1000 {
+    score = rng.float()
+    line.add(" {score} {if rng.float() < score * score { 1 } else { 0 }}")
+  }
+
+  line
+}
+
+// Uploads until a line is refused, and returns that line and the last count that was confirmed.
+pub fn Client.fill(edit self, edit rng: random.Rng) -> (Text, Int) {
+  var accepted = 0
+  for _ in 0..5000 {
+    line = random_upload(edit rng)
+    reply = @ask(line)
+    if reply == "ERR full" { return (line, accepted) }
+    accepted = integer(reply.trim_prefix("OK "))
+  }
+
+  panic("the memory never filled")
+}

@@ -1,0 +1,48 @@
+// Checks that the built server stays within its memory limit when scores are tightly clustered.
+import ./harness { Client, with_server }
+
+fn main() {
+  size = 1_000_000_000
+  with_server("128M", () => check_uncovering_blocks("FORGET 1800000", size), window: size)
+  with_server("128M", () => check_uncovering_blocks("WINDOW 738000", 738_000), window: size)
+}
+
+fn float_above(whole: Int, steps: Int) -> F64 { F64.from_bits(F64(whole).bits() + u64(steps)) }
+
+// Each cluster has 64 rising means. Older pairs just above it pool those into one block, until
+// `request` drops them.
+fn check_uncovering_blocks(request: Str, size_after: Int) {
+  var fractions = List<(Int, Int)>()
+  for weight in 1..=14 {
+    for positives in 1..=weight {
+      if positives.gcd(weight) == 1 { fractions.push((positives, weight)) }
+    }
+  }
+
+  fractions.sort_by(((positives, weight)) => F64(positives) / F64(weight))
+
+  var client = Client()
+  for cluster in 1..=1200 {
+    line = "ADD" + " {float_above(cluster, 65)} 0".repeat(1500)
+    client.expect_reply(line, "OK {cluster * 1500}")
+  }
+
+  for cluster in 1..=1200 {
+    var line = "ADD"
+    for round in 0..14 {
+      for at, (positives, weight) in fractions {
+        if round < weight {
+          line.add(" {float_above(cluster, at)} {Int(round < positives)}")
+        }
+      }
+    }
+
+    client.expect_reply(line, "OK {1_800_000 + cluster * 615}")
+  }
+
+  client.expect_reply(request, "OK 2538000 738000 {size_after}")
+
+  var analyst = Client()
+  analyst.expect_reply("QUERY 1 600 2000", "OK 2538000 0.071428571 0.500813008 1.000000000")
+  analyst.expect_reply("BLOCKS", "OK 2538000 65")
+}

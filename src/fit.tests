@@ -1,6 +1,5 @@
 import random
-import runtime
-import tasks
+import ./memory
 import ./model
 import ./pairs { Outcome }
 
@@ -126,19 +125,13 @@ test "a window's fit is the model's over many leaves, and the tree follows the s
   }
 }
 
-const test_memory = 1 << 30
-
-fn memory_in_use() -> Int {
-  test_memory - (runtime.read(:memory_left) else panic("the test has a memory limit"))
-}
-
 // An upload is let in until 70% of the memory is in use, so it has to fit in what's left. It may
 // add three tenths to the fit, and 5 KB for each pair, which is what a new level of the tree takes.
 test "an upload never makes the fit's memory jump, however its scores are spread" {
   (first, gap) = each((0, 1), (-2000, 1), (1 << 61, 1 << 20), (-(1 << 61), 1 << 50))
   is_falling = each(false, true)
   early_copies = each(1, 10)  // With more, the tree's levels all begin together, and grow in step.
-  tasks.isolated(limits: tasks.Limits { memory: test_memory }, () => {
+  memory.measure(() => {
     var fit = Fit()
 
     // Each fraction gets a block of its own, with that mean.
@@ -153,9 +146,9 @@ test "an upload never makes the fit's memory jump, however its scores are spread
           outcome: if i % weight < positives { 1 } else { 0 },
         })
 
-        before = memory_in_use()
+        before = memory.in_use()
         fit.add(upload)
-        expect memory_in_use() <= before * 13 / 10 + 5000 * upload.size
+        expect memory.in_use() <= before * 13 / 10 + 5000 * upload.size
       }
     }
 
@@ -165,25 +158,25 @@ test "an upload never makes the fit's memory jump, however its scores are spread
 
 test "a full window takes no more memory as pairs pass through, even in new ranges" {
   gap = each(0, 1, -1, 1 << 45)
-  tasks.isolated(limits: tasks.Limits { memory: test_memory }, () => {
+  memory.measure(() => {
     var fit = Fit(1000)
-    before = memory_in_use()
+    before = memory.in_use()
     for start in 0..20_000 by 500 {
       fit.add(List.filled_by(500, i => Pair { score: (start + i) * gap, outcome: i % 2 }))
-      expect memory_in_use() - before < 200_000
+      expect memory.in_use() - before < 200_000
     }
   })
 }
 
 test "forgetting gives memory back, though the pairs that are left span the same scores" {
-  tasks.isolated(limits: tasks.Limits { memory: test_memory }, () => {
+  memory.measure(() => {
     var rng = random.new(1), fit = Fit(10_000)
-    before = memory_in_use()
+    before = memory.in_use()
     fit.add(List.filled_by(10_000, _ => Pair { score: rng.below(1 << 50), outcome: rng.below(2) }))
     for held in [4000, 2000, 1000, 0] {
       fit.forget(fit.accepted - fit.forgotten - held)
       end_chunks = if held > 0 { 32 << 10 } else { 0 }  // The queue's two may be nearly empty.
-      expect memory_in_use() - before < 110 * held + end_chunks + 2000
+      expect memory.in_use() - before < 110 * held + end_chunks + 2000
     }
   })
 }

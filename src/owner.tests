@@ -1,6 +1,7 @@
 import concurrency_check { Call, Timing }
 import runtime
 import sim
+import ./memory
 import ./model
 
 with Changes = mailbox.new(), Published = Board()
@@ -197,4 +198,62 @@ test "an owner that's canceled while it drops pairs ends, and publishes nothing 
   )
 
   expect Published.latest().value == Snapshot(2000, model.fit_of(numbered_pairs(2000)), 0, 2000)
+}
+
+// The fractions above 0 and up to 1 that have at most this denominator, as rising (positives,
+// weight).
+fn rising_fractions(max_weight: Int) -> List<(Int, Int)> {
+  var fractions = List<(Int, Int)>()
+  for weight in 1..=max_weight {
+    for positives in 1..=weight {
+      if positives.gcd(weight) == 1 { fractions.push((positives, weight)) }
+    }
+  }
+
+  fractions.sorted_by(((positives, weight)) => F64(positives) / F64(weight))
+}
+
+type GapBits = Int where 0 <= it <= 40
+type Denominator = Int where 8 <= it <= 16
+
+// Uploads are let in until 70% of the memory is in use, so a drop has to fit in what's left. These
+// drops uncover many blocks in each cluster, which the older pairs above it had pooled into one.
+test "a drop takes no more memory than a full server has left, however close the scores are" (
+  gap_bits: GapBits,
+  max_weight: Denominator,
+  has_outliers: Bool,
+  is_resize: Bool,
+) {
+  fractions = rising_fractions(max_weight)
+  var older = List<Pair>(), newer = List<Pair>()
+  for cluster in 0..8 {
+    first = cluster << 52
+    cover = Pair { score: first + (fractions.size << gap_bits), outcome: 0 }
+    older.grow_by(2 * fractions.sum(((_, weight)) => weight), cover)
+    for round in 0..max_weight {
+      for at, (positives, weight) in fractions {
+        score = first + (at << gap_bits)
+        if round < weight { newer.push(Pair { score, outcome: Int(round < positives) }) }
+      }
+    }
+
+    // These thin out with distance, so that no wide range around a cluster is empty.
+    if has_outliers {
+      for bits in gap_bits + 8..52 { newer.push(Pair { score: first + (1 << bits), outcome: 1 }) }
+    }
+  }
+
+  change = if is_resize { Change.resize(newer.size) } else { Change.forget(u64(older.size)) }
+  memory.measure(() => {
+    var fit = Fit(1_000_000)
+    _ = accept(edit fit, older + newer)
+    room = memory.in_use() * 13 / 10
+    tasks.cancel_when(
+      () => { _ = apply(edit fit, change) },
+      () => while tasks.yield_now() { expect memory.in_use() <= room },
+    )
+
+    expect memory.in_use() <= room
+    expect Published.latest().held == newer.size
+  })
 }

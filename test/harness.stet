@@ -104,3 +104,14 @@ pub fn Client.fill(edit self, edit rng: random.Rng) -> (Text, Int) {
 
   panic("the memory never filled")
 }
+
+// A thousand pairs with scores from `draw_score`, each positive as often as its score says.
+pub fn calibrated_upload(edit rng: random.Rng, draw_score: fn(edit random.Rng) -> F64) -> Text {
+  var line = "ADD"
+  for _ in 0..1000 {
+    score = draw_score(edit rng)
+    line.add(" {score} {Int(rng.float() < score)}")
+  }
+
+  line
+}

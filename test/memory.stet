@@ -1,10 +1,12 @@
 // Checks that the built server stays within its memory limit when scores are tightly clustered.
-import ./harness { Client, with_server }
+import random
+import ./harness { Client, calibrated_upload, with_server }
 
 fn main() {
   size = 1_000_000_000
   with_server("128M", () => check_uncovering_blocks("FORGET 1800000", size), window: size)
   with_server("128M", () => check_uncovering_blocks("WINDOW 738000", 738_000), window: size)
+  with_server("192M", () => check_broken_ties(1e-9), window: 1_000_000)
 }
 
 fn float_above(whole: Int, steps: Int) -> F64 { F64.from_bits(F64(whole).bits() + u64(steps)) }
@@ -45,4 +47,15 @@ fn check_uncovering_blocks(request: Str, size_after: Int) {
   var analyst = Client()
   analyst.expect_reply("QUERY 1 600 2000", "OK 2538000 0.071428571 0.500813008 1.000000000")
   analyst.expect_reply("BLOCKS", "OK 2538000 65")
+}
+
+// Each score is rounded to four places, and up to `spread` is added to break its ties.
+pub fn check_broken_ties(spread: F64) {
+  var client = Client(), rng = random.new(1)
+  for lines in 1..=3000 {
+    line = calibrated_upload(edit rng, r => F64(r.below(10_000)) / 10_000.0 + spread * r.float())
+    client.expect_reply(line, "OK {lines * 1000}")
+  }
+
+  client.expect_reply("WINDOW", "OK 3000000 1000000 1000000")
 }

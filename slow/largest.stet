@@ -3,4 +3,6 @@
 import /test/harness { with_server }
 import /test/memory
 
-fn main() { with_server("192M", () => memory.check_broken_ties(1e-12), window: 1_000_000) }
+fn main() {
+  with_server("192M", () => memory.check_broken_ties(1e-12), window: 1_000_000)
+}

@@ -180,3 +180,46 @@ test "forgetting gives memory back, though the pairs that are left span the same
     }
   })
 }
+
+// What the fit takes for each pair that it holds, once `stream` has passed through.
+fn bytes_per_pair(window: WindowSize?, stream: [Pair]) -> Int {
+  memory.measure(() => {
+    before = memory.in_use()
+    var fit = Fit(window)
+    for upload in stream.chunks(500) { fit.add(upload) }
+    (memory.in_use() - before) / (fit.accepted - fit.forgotten)
+  })
+}
+
+type ClusterSize = Int where 1 <= it <= 300
+type GapBits = Int where 0 <= it <= 38
+
+test "clustered scores take no more memory than even ones, or than README.md says" (
+  cluster_size: ClusterSize,
+  gap_bits: GapBits,
+  thins_out: Bool,
+  order: Order,
+  has_window: Bool,
+  seed: u64,
+) {
+  var rng = random.new(seed), even = List<Pair>(), clustered = List<Pair>()
+  for count in 0..6000 {
+    rank = match order {
+      :rising => count
+      :falling => 5999 - count
+      :shuffled => count * 3709 % 6000
+    }
+
+    // In a cluster that thins out, each gap near its end is twice the one before.
+    at = rank % cluster_size
+    tail = if thins_out { (1 << 47) >> min(cluster_size - at, 48) } else { 0 }
+    outcome = Int(rng.below(6000) < rank)
+    even.push(Pair { score: rank << 48, outcome })
+    clustered.push(Pair { score: ((rank / cluster_size) << 48) + (at << gap_bits) + tail, outcome })
+  }
+
+  window: WindowSize? = if has_window { 4000 } else { none }
+  bytes = bytes_per_pair(window, clustered)
+  expect bytes <= bytes_per_pair(window, even) * 11 / 10
+  expect bytes <= 120
+}

@@ -4,7 +4,9 @@ import tasks
 
 const limit = 1 << 30
 
-pub fn measure(work: fn()) { tasks.isolated(limits: tasks.Limits { memory: limit }, work) }
+pub fn measure<R: Copy + Owned>(work: fn() -> R) -> R {
+  tasks.isolated(limits: tasks.Limits { memory: limit }, work)
+}
 
 // This only works inside `measure`.
 pub fn in_use() -> Int {

@@ -4,17 +4,15 @@
 // The points are in a tree, and each node remembers the blocks that its own points pool into.
 // Pooling the blocks of two halves gives the same result as pooling all their points, so after a
 // pair comes or goes, only the nodes on its path have to be pooled again.
-part fit_proofs
+part fit_balance, fit_proofs
 
 import ./blocks { Block, tallies }
 import ./isotonic { fit_of, sum_over }
 import ./least_squares { Answers, answer_for, mean_at, squared_error }
 import ./pair_queue { PairQueue }
-import ./pairs { Pair, Score, max_score }
+import ./pairs { Pair, Score }
 import ./snapshot { Snapshot, is_within }
 import ./window { WindowSize }
-
-const max_leaf_size = 64
 
 pub type Fit {
   pub readonly accepted: Int = 0,
@@ -39,7 +37,7 @@ pub spec fn Fit.points(self) -> [Block] { points_of(@root.content) }
 
 // `pooled` is out of date while `is_stale`, so that pairs that are added together share one
 // pooling.
-type Node { content: Content, pooled: List<Block> = [], is_stale: Bool = true }
+type Node { content: Content, height: Int = 0, pooled: List<Block> = [], is_stale: Bool = true }
   claim is_sorted(@content)
   claim @is_stale or tallies(@pooled) == fit_of(tallies(points_of(@content)))
 
@@ -138,7 +136,7 @@ pub fn Fit.add(edit self, more: [Pair]) {
   for at, pair in more {
     invariant are_counts_of(points_of(@root.content), @history[@forgotten..] + more[..at])
 
-    @root.add(pair, -max_score, max_score)
+    @root.add(pair)
   }
 
   @accepted += more.size
@@ -199,39 +197,19 @@ pub fn Fit.snapshot(self) -> Snapshot {
   Snapshot(@accepted, @root.pooled, @forgotten, @window)
 }
 
-fn new_leaf(take points: List<Block>) -> Node {
-  proved require are_points(points)
-
-  Node { content: :leaf(points) }
-}
-
-// `low` and `high` are the ends of the range that this node covers. A full leaf is split in the
-// middle of its range, and not of its points. So the tree needs no rebalancing, and no order of
-// scores can make it deeper than a score has bits.
-fn Node.add(edit self, pair: Pair, low: Score, high: Score) {
+fn Node.add(edit self, pair: Pair) {
   claim has_one_more(points_of(@content), points_of(old @content), pair)
 
   @is_stale = true
   match edit @content {
     :leaf(points) => add_to_points(edit points, pair)
     :branch(pivot, below, above) => {
-      // allow(may-not-terminate): each level halves the range, and a small one can't fill a leaf
-      if pair.score < pivot { below.add(pair, low, pivot) } else { above.add(pair, pivot, high) }
+      if pair.score < pivot { below.add(pair) } else { above.add(pair) }
     }
   }
 
-  // This comes last, so that one pair adds at most one level, and so little memory.
-  if @content is :leaf(points) and points.size > max_leaf_size {
-    @content = split(points, (low >> 1) + (high >> 1))
-  }
-}
-
-fn split(points: [Block], pivot: Score) -> Content {
-  proved require are_points(points)
-  claim points_of(result) == points and is_sorted(result)
-
-  at = points.partition_point(point => point.low < pivot)
-  :branch(pivot, new_leaf(copy points[..at]), new_leaf(copy points[at..]))
+  rebalance(edit @content)
+  @height = height_of(@content)
 }
 
 fn add_to_points(edit points: List<Block>, pair: Pair) {
@@ -260,14 +238,8 @@ fn Node.remove(edit self, pair: Pair) {
     }
   }
 
-  // Waiting for half a leaf keeps one pair from splitting and joining the same points over and
-  // over.
-  if @content is :branch(_, below, above)
-      and below.content is :leaf(lower)
-      and above.content is :leaf(upper)
-      and lower.size + upper.size <= max_leaf_size / 2 {
-    @content = :leaf(lower + upper)
-  }
+  rebalance(edit @content)
+  @height = height_of(@content)
 }
 
 fn remove_from_points(edit points: List<Block>, pair: Pair) {

@@ -1,7 +1,7 @@
 import random
 import ./memory
 import ./model
-import ./pairs { Outcome }
+import ./pairs { Outcome, max_score }
 
 type FewScores = Int where -4 <= it <= 4  // so that pairs often tie
 
@@ -43,6 +43,21 @@ fn Node.depth(self) -> Int {
   }
 }
 
+// Checks that the tree is balanced, and that no leaf is left over from points that have gone.
+fn Node.expect_balance(self) {
+  expect @height == @depth()
+  match @content {
+    :leaf(points) => { expect points.size < 64 }
+    :branch(_, below, above) => {
+      expect (below.height - above.height).abs() <= 1
+      for side in [below, above] {
+        if side.content is :leaf(points) { expect points.size >= 24 }
+        side.expect_balance()
+      }
+    }
+  }
+}
+
 type Order = rising | falling | shuffled
 
 // Generated lists are too short to fill a leaf, so these streams are made from a seed.
@@ -67,7 +82,25 @@ test "the fit is the model's over many leaves, and the tree stays shallow" {
 
   fit.add(stream[fit.accepted..])
   expect fit.snapshot() == Snapshot(800, model.fit_of(stream))
-  expect 3 <= fit.root.depth() <= 64
+  expect fit.root.depth() >= 3
+  fit.root.expect_balance()
+}
+
+test "the tree stays balanced as a window's scores drift, jump and repeat" (seed: u64) {
+  var rng = random.new(seed), fit = Fit(2000), stream = List<Pair>()
+  for _ in 0..20 {
+    (first, drift, width) = (rng.below(5000), rng.below(3) - 1, 1 << rng.below(13))
+    upload = List.filled_by(rng.below(600), i => Pair {
+      score: first + i * drift + rng.below(width),
+      outcome: rng.below(2),
+    })
+
+    stream.extend(upload)
+    fit.add(upload)
+    fit.root.expect_balance()
+  }
+
+  expect fit.snapshot().blocks == model.fit_of(stream.last_items(2000))
 }
 
 type SmallWindow = Int where 1 <= it <= 8
@@ -87,18 +120,6 @@ test "a window's fit is the model's of the latest pairs" (
   }
 }
 
-// Checks that no branch is left over from points that have gone, and returns the number of points.
-fn Node.expect_no_spare_branch(self) -> Int {
-  match @content {
-    :leaf(points) => points.size
-    :branch(_, below, above) => {
-      count = below.expect_no_spare_branch() + above.expect_no_spare_branch()
-      expect count > max_leaf_size / 2
-      count
-    }
-  }
-}
-
 test "a window's fit is the model's over many leaves, and the tree follows the scores" {
   var rng = random.new(1), fit = Fit(200), stream = List<Pair>()
   (first, gap) = each((-200, 1), (max_score - 1999, 1), (-(1 << 61), 1 << 51))
@@ -114,14 +135,14 @@ test "a window's fit is the model's over many leaves, and the tree follows the s
     if rng.below(30) == 0 {
       fit.add(stream[fit.accepted..])
       expect fit.snapshot().blocks == model.fit_of(stream.last_items(200))
-      _ = fit.root.expect_no_spare_branch()
+      fit.root.expect_balance()
     }
   }
 
   while fit.forgotten < fit.accepted {
     fit.forget(min(1 + rng.below(20), fit.accepted - fit.forgotten))
     expect fit.snapshot().blocks == model.fit_of(stream[fit.forgotten..fit.accepted])
-    _ = fit.root.expect_no_spare_branch()
+    fit.root.expect_balance()
   }
 }
 

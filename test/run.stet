@@ -101,10 +101,10 @@ fn check_full_memory() {
   }
 }
 
-// Scores that are close together make the fit's tree deep, and every level holds all their blocks.
+// Every level of the fit's tree holds all of these blocks, and some 30,000 of them fill the memory.
 fn check_full_of_blocks() {
   var client = Client(), accepted = 0
-  for weight in 2..=250 {
+  for weight in 2..=400 {
     for positives in 1..weight {
       if positives.gcd(weight) != 1 { continue }
       score = 0.9 + 1e-9 * F64(positives) / F64(weight)

@@ -1,0 +1,101 @@
+// Keeps the fit's tree balanced, as an AVL tree whose leaves are never nearly empty. Every level
+// holds its own copy of the blocks, so spare levels and leaves would cost memory as well as time.
+// Only the order of the scores shapes the tree, and the gaps between them play no part.
+part of fit
+
+// A leaf's list has room for 32 points or for 64, and is split as soon as it has 64. Lists of every
+// size in between would leave gaps in the heap that new pairs can't use.
+const max_leaf_size = 63
+
+// With a smaller one, joining three leaves could lower a node by two levels at once.
+const min_leaf_size = 24
+
+fn height_of(content: Content) -> Int {
+  if content is :branch(_, below, above) { 1 + max(below.height, above.height) } else { 0 }
+}
+
+fn is_underfull(content: Content) -> Bool {
+  content is :leaf(points) and points.size < min_leaf_size
+}
+
+// Mends a node after one pair has come or gone beneath it.
+inline fn rebalance(edit content: Content) {
+  proved require is_sorted(content)
+  claim is_sorted(content) and points_of(content) == points_of(old content)
+
+  match content {
+    :leaf(points) => if points.size > max_leaf_size { content = spread(points) }
+    :branch(_, below, above) => {
+      if is_underfull(below.content) or is_underfull(above.content) {
+        content = spread(list_points(content))
+      } else if (below.height - above.height).abs() > 1 {
+        content = rotated(replace(edit content, :leaf([])))
+      }
+    }
+  }
+}
+
+fn list_points(content: Content) -> List<Block> {
+  claim result == points_of(content)
+
+  match content {
+    :leaf(points) => points
+    :branch(_, below, above) => list_points(below.content) + list_points(above.content)
+  }
+}
+
+// Shares `points` evenly among new leaves.
+fn spread(points: [Block]) -> Content {
+  proved require are_points(points)
+  claim points_of(result) == points and is_sorted(result)
+
+  if points.size > max_leaf_size {
+    middle = points.size / 2
+    return :branch(
+      points[middle].low,
+      node_of(spread(points[..middle])),
+      node_of(spread(points[middle..])),
+    )
+  }
+
+  var leaf = List<Block>()
+  leaf.reserve_exact(points.size.round_up(32))
+  leaf.extend(points)
+  :leaf(leaf)
+}
+
+// Moves part of the higher side of a branch over to the lower side.
+fn rotated(take content: Content) -> Content {
+  proved require is_sorted(content)
+  claim points_of(result) == points_of(old content) and is_sorted(result)
+
+  (below, pivot, above) = parts_of(content)
+  if below.height > above.height {
+    (outer, lower, inner) = parts_of(take below.content)
+    if inner.height <= outer.height { return :branch(lower, outer, joined(inner, pivot, above)) }
+    (first, middle, second) = parts_of(take inner.content)
+    :branch(middle, joined(outer, lower, first), joined(second, pivot, above))
+  } else {
+    (inner, upper, outer) = parts_of(take above.content)
+    if inner.height <= outer.height { return :branch(upper, joined(below, pivot, inner), outer) }
+    (first, middle, second) = parts_of(take inner.content)
+    :branch(middle, joined(below, pivot, first), joined(second, upper, outer))
+  }
+}
+
+fn parts_of(take content: Content) -> (Node, Score, Node) {
+  :branch(pivot, below, above) = take content else panic("a node with any height is a branch")
+  (below, pivot, above)
+}
+
+fn joined(take below: Node, pivot: Score, take above: Node) -> Node {
+  proved require is_sorted(:branch(pivot, below, above))
+
+  node_of(:branch(pivot, below, above))
+}
+
+fn node_of(take content: Content) -> Node {
+  proved require is_sorted(content)
+
+  Node { height: height_of(content), content }
+}

@@ -1,21 +1,29 @@
 // Pairs in order of arrival, so that the oldest can be forgotten.
 import ./pairs { Pair }
 
-const max_chunk_size = 1024
+const max_chunk_size = 1000
 
 // One long Deque would double in a single step, which could take a nearly full server past its
 // limit, and it would keep that memory as it emptied. Chunks come and go one at a time.
-pub type PairQueue { chunks: Deque<Deque<Pair>> = Deque() }
+pub type PairQueue {
+  chunks: Deque<List<Pair>> = Deque(),
+  start: Size = 0,  // how many of the first chunk's pairs have been popped
+}
   claim every chunk in @chunks.items() { chunk.size > 0 }
+  claim if @chunks.size > 0 { @start < @chunks[0].size } else { @start == 0 }
 
-pub spec fn PairQueue.items(self) -> [Pair] { joined(@chunks.items()) }
+pub spec fn PairQueue.items(self) -> [Pair] {
+  proof if @chunks.size > 0 { split_at_ends(@chunks.items()) }
 
-spec fn joined(chunks: [Deque<Pair>]) -> [Pair] { chunks.flat_map(chunk => chunk.items()) }
+  joined(@chunks.items())[@start..]
+}
 
-proof fn split_at_ends(chunks: [Deque<Pair>]) {
+spec fn joined(chunks: [List<Pair>]) -> [Pair] { chunks.flat_map(chunk => chunk) }
+
+proof fn split_at_ends(chunks: [List<Pair>]) {
   require chunks.size > 0
-  claim joined(chunks) == chunks[0].items() + joined(chunks[1..])
-  claim joined(chunks) == joined(chunks[..chunks.size - 1]) + chunks[chunks.size - 1].items()
+  claim joined(chunks) == chunks[0] + joined(chunks[1..])
+  claim joined(chunks) == joined(chunks[..chunks.size - 1]) + chunks[chunks.size - 1]
 }
 
 pub fn PairQueue.new() -> PairQueue {
@@ -29,11 +37,14 @@ fn PairQueue.push(edit self, pair: Pair) {
 
   spec before = @chunks.items()
   if edit @chunks.last() is some(chunk) and chunk.size < max_chunk_size {
-    chunk.push_back(pair)
+    chunk.push(pair)
     proof split_at_ends(before)
     prove identical(@chunks.items()[..before.size - 1], before[..before.size - 1])
   } else {
-    @chunks.push_back(Deque.of([pair]))
+    var chunk = List<Pair>()
+    chunk.reserve_exact(max_chunk_size)
+    chunk.push(pair)
+    @chunks.push_back(chunk)
   }
 }
 
@@ -48,11 +59,13 @@ pub fn PairQueue.pop(edit self) -> Pair {
   proved require @items().size > 0
   claim (old self).items() == [result] + @items()
 
-  spec before = @chunks.items()
-  proof split_at_ends(before)
-  pair = @chunks[0].remove(0)
   proof split_at_ends(@chunks.items())
-  prove identical(@chunks.items()[1..], before[1..])
-  if @chunks[0].is_empty() { @chunks.pop_front() }
+  pair = @chunks[0][@start]
+  @start += 1
+  if @start == @chunks[0].size {
+    @chunks.pop_front()
+    @start = 0
+  }
+
   pair
 }

@@ -115,3 +115,11 @@ pub fn calibrated_upload(edit rng: random.Rng, draw_score: fn(edit random.Rng) -
 
   line
 }
+
+// Sends a fresh server `count` pairs whose scores are drawn evenly from 0 to 1.
+pub fn Client.upload_even_pairs(edit self, count: Int) {
+  var rng = random.new(1)
+  for accepted in 1000..=count by 1000 {
+    @expect_reply(calibrated_upload(edit rng, r => r.float()), "OK {accepted}")
+  }
+}

@@ -211,12 +211,14 @@ fn check_full_of_one_score() {
 // Questions are answered while a million pairs are dropped, and from the fit as it was before.
 fn check_dropping_a_million() {
   var client = Client(), analyst = Client(), rng = random.new(1)
+  started = Clock.monotonic()
   for lines in 1..=1010 {
     client.expect_reply(random_upload(edit rng), "OK {lines * 1000}")
   }
 
   before = analyst.ask("QUERY 0.5")
 
+  sent = Clock.monotonic()
   client.send("FORGET 1010000\n")
   var answers = 0
   loop {
@@ -231,6 +233,10 @@ fn check_dropping_a_million() {
 
   if answers < 20 { panic("only {answers} questions were answered meanwhile") }
   if client.read_line() != "OK 1010000 0 1000000" { panic("the FORGET wasn't confirmed") }
+
+  // The uploads show how fast this machine and this build are.
+  taken = Clock.monotonic() - sent
+  if taken > (sent - started) / 4 { panic("the FORGET took {taken}") }
 }
 
 fn check_smoothing_large_blocks() {

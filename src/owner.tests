@@ -1,4 +1,5 @@
 import concurrency_check { Call, Timing }
+import random
 import runtime
 import sim
 import ./memory
@@ -256,4 +257,48 @@ test "a drop takes no more memory than a full server has left, however close the
     expect memory.in_use() <= room
     expect Published.latest().held == newer.size
   })
+}
+
+type Spread = one_score | few_scores | even | rising
+type Thousands = Int where 0 <= it <= 20
+
+fn spread_pairs(spread: Spread, count: Int) -> List<Pair> {
+  var rng = random.new(u64(count))
+  List.filled_by(count, i => {
+    score = match spread {
+      :one_score => 1 << 39
+      :few_scores => rng.below(100) << 33
+      :even => rng.below(1 << 40)
+      :rising => i << 25
+    }
+
+    Pair { score, outcome: Int(rng.below(1 << 40) < score) }
+  })
+}
+
+fn steps_to_apply(edit fit: Fit, change: Change) -> Int {
+  before = runtime.read(:test_steps) else panic("this is a test")
+  _ = apply(edit fit, change)
+  (runtime.read(:test_steps) else panic("this is a test")) - before
+}
+
+// A drop may take as long as uploading what it keeps, and a microsecond for each pair that it
+// drops. These 600 steps are about a fifth of that, which leaves the rest for reading from memory.
+test "a drop's work is at most an upload of what's kept, and a little for each dropped pair" (
+  dropped_spread: Spread,
+  dropped_thousands: Thousands,
+  kept_spread: Spread,
+  kept_thousands: Thousands,
+  is_resize: Bool,
+) {
+  dropped = spread_pairs(dropped_spread, 1000 * dropped_thousands)
+  kept = spread_pairs(kept_spread, 1000 * kept_thousands + 1)
+
+  var fresh = Fit(1_000_000), fit = Fit(1_000_000)
+  upload_steps = steps_to_apply(edit fresh, :upload(kept))
+  _ = accept(edit fit, dropped + kept)
+
+  change = if is_resize { Change.resize(kept.size) } else { Change.forget(u64(dropped.size)) }
+  expect steps_to_apply(edit fit, change) <= upload_steps + 600 * dropped.size
+  expect Published.latest().blocks == fresh.snapshot().blocks
 }

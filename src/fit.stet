@@ -4,7 +4,7 @@
 // The points are in a tree, and each node remembers the blocks that its own points pool into.
 // Pooling the blocks of two halves gives the same result as pooling all their points, so after a
 // pair comes or goes, only the nodes on its path have to be pooled again.
-part fit_balance, fit_proofs
+part fit_balance, fit_drop, fit_proofs
 
 import ./blocks { Block, tallies }
 import ./isotonic { fit_of, sum_over }
@@ -151,15 +151,26 @@ pub fn Fit.add(edit self, more: [Pair]) {
   @root.refresh()
 }
 
-// Forgets the `count` oldest of the held pairs.
-pub fn Fit.forget(edit self, count: Int) {
+// Forgets the `count` oldest of the held pairs, and calls `pause` between small steps of that. If
+// that returns false, so does this, having forgotten every pair as the quickest way to stop.
+pub fn Fit.forget(edit self, count: Int, pause: fn() -> Bool) -> Bool {
   proved require @window is not none and 0 <= count <= @accepted - @forgotten
-  claim @forgotten == old @forgotten + count
+  claim @forgotten == if result { old @forgotten + count } else { @accepted }
   claim @history == old @history and @window == old @window
 
-  remove_oldest(edit @root, edit @queue, count)
-  @forgotten += count
-  @root.refresh()
+  var goes_on = remove_by_range(edit @root, edit @queue, count, pause)
+  while goes_on and @root.is_stale {
+    @root.refresh_part()
+    goes_on = pause()
+  }
+
+  if goes_on {
+    @forgotten += count
+  } else {
+    self = Fit { accepted: @accepted, forgotten: @accepted, history: @history, window: @window }
+  }
+
+  goes_on
 }
 
 // The pairs that won't fit have to be forgotten first, which may take many turns.

@@ -1,4 +1,5 @@
 import random
+import runtime
 import ./memory
 import ./model
 import ./pairs { Outcome, max_score }
@@ -140,10 +141,55 @@ test "a window's fit is the model's over many leaves, and the tree follows the s
   }
 
   while fit.forgotten < fit.accepted {
-    fit.forget(min(1 + rng.below(20), fit.accepted - fit.forgotten))
+    expect fit.forget(min(1 + rng.below(20), fit.accepted - fit.forgotten), () => true)
     expect fit.snapshot().blocks == model.fit_of(stream[fit.forgotten..fit.accepted])
     fit.root.expect_balance()
   }
+}
+
+// Enough different scores, some of them repeated, that a drop has several ranges.
+fn large_stream() -> List<Pair> {
+  var rng = random.new(1)
+  List.filled_by(50_000, _ => {
+    score = rng.below(100_000)
+    Pair { score, outcome: Int(rng.below(100_000) < score) }
+  })
+}
+
+test "a drop in several ranges leaves the model's fit, and later pairs push out the right ones" {
+  stream = large_stream()
+  var fit = Fit(stream.size)
+  fit.add(stream)
+  count = each(4000, 30_000, 49_999, 50_000)
+  expect fit.root.range_pivots(count).size >= 3
+
+  expect fit.forget(count, () => true)
+  expect fit.snapshot() == Snapshot(50_000, model.fit_of(stream[count..]), count, 50_000)
+  fit.root.expect_balance()
+
+  fit.add(stream[..count] + stream[..10])
+  expect fit.snapshot().blocks
+    == model.fit_of((stream[count..] + stream[..count])[10..] + stream[..10])
+}
+
+fn steps_so_far() -> Int { runtime.read(:test_steps) else panic("this is a test") }
+
+test "a drop pauses often, and stops at whichever pause it's told to" {
+  var fit = Fit(50_000)
+  fit.add(large_stream())
+
+  // These are in sorting the pairs into ranges, in removing them, and in pooling what's left.
+  last_pause = each(1, 150, 201)
+  var pauses = 0, paused_at = steps_so_far()
+  has_finished = fit.forget(10_000, () => {
+    expect steps_so_far() - paused_at < 500_000  // under a millisecond
+    paused_at = steps_so_far()
+    pauses += 1
+    pauses < last_pause
+  })
+
+  expect not has_finished and pauses == last_pause
+  expect fit.snapshot() == Snapshot(50_000, [], 50_000, 50_000)
 }
 
 // An upload is let in until 70% of the memory is in use, so it has to fit in what's left. It may
@@ -195,7 +241,7 @@ test "forgetting gives memory back, though the pairs that are left span the same
     before = memory.in_use()
     fit.add(List.filled_by(10_000, _ => Pair { score: rng.below(1 << 50), outcome: rng.below(2) }))
     for held in [4000, 2000, 1000, 0] {
-      fit.forget(fit.accepted - fit.forgotten - held)
+      expect fit.forget(fit.accepted - fit.forgotten - held, () => true)
       end_chunks = if held > 0 { 32 << 10 } else { 0 }  // The queue's two may be nearly empty.
       expect memory.in_use() - before < 110 * held + end_chunks + 2000
     }

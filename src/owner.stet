@@ -148,12 +148,8 @@ fn trim(edit fit: Fit, last: Int, size: WindowSize) -> Receipt {
     fit.window == size and fit.forgotten == max((old fit).forgotten, last)
   }
 
-  while fit.forgotten < last {
-    fit.forget(min(last - fit.forgotten, pairs_per_turn))
-
-    // Questions get their turn here. Unlike an upload, this could outlast a shutdown by minutes.
-    if not let_others_run() { return :stopped }
-  }
+  // Questions get their turns in here. Unlike an upload, this could outlast a shutdown.
+  if not fit.forget(max(last - fit.forgotten, 0), let_others_run) { return :stopped }
 
   fit.resize(size)
   Published.publish(Frozen.of(fit.snapshot()))

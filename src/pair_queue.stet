@@ -32,7 +32,14 @@ pub fn PairQueue.new() -> PairQueue {
   PairQueue {}
 }
 
-fn PairQueue.push(edit self, pair: Pair) {
+pub fn PairQueue.is_empty(self) -> Bool {
+  claim result == @items().is_empty()
+
+  proof if @chunks.size > 0 { split_at_ends(@chunks.items()) }
+  @chunks.is_empty()
+}
+
+pub fn PairQueue.push(edit self, pair: Pair) {
   claim @items() == (old self).items() + [pair]
 
   spec before = @chunks.items()

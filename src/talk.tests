@@ -32,3 +32,14 @@ test "an answer doesn't wait for a change that was sent after its question" with
     expect write_bytes("a", "{question}{change}", 1s).bytes().utf8_lossy() == answer
   })
 }
+
+test "nor does the error for a bad question" with scenarios {
+  (question, error) = each(
+    ("QUERY nan\n", "ERR bad_score\n"),
+    ("QUERY\n", "ERR bad_arguments\n"),
+    ("BLOCKS 1\n", "ERR bad_arguments\n"),
+  )
+  scenarios.run(serve_with_busy_owner, () => {
+    expect write_bytes("a", "{question}ADD 0.5 1\n", 1s).bytes().utf8_lossy() == error
+  })
+}

@@ -104,6 +104,13 @@ pub fn parse_request(line: [u8]) -> Request fails Refusal {
   }
 }
 
+// This also tells of a line that has a mistake. Any word after `WINDOW` is taken for a size.
+pub fn is_question(line: [u8]) -> Bool {
+  var words = line.words()
+  command = words.next() else return false
+  command == "QUERY" or command == "BLOCKS" or (command == "WINDOW" and words.next() is none)
+}
+
 fn parse_score(word: Str) -> Score fails Refusal {
   pairs.parse_score(word) else fail Refusal.bad_score
 }

@@ -22,3 +22,11 @@ test "every number to forget is accepted, however many zeros lead it" (last: u64
 
 expect parse_request("FORGET {"9".repeat(100)}") == :forget(beyond_any_pair)
 expect parse_request("FORGET {"9".repeat(100)}x") fails :bad_arguments
+
+test "a question is known by its command, whatever mistakes follow" {
+  questions = ["QUERY 1", "QUERY nan", " QUERY\t", "BLOCKS", "BLOCKS 1", "WINDOW", "WINDOW "]
+  for line in questions { expect is_question(line) }
+
+  others = ["ADD 1 1", "ADD QUERY", "WINDOW 3", "WINDOW x", "FORGET", "QUERYING", ""]
+  for line in others { expect not is_question(line) }
+}

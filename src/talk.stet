@@ -17,8 +17,17 @@ pub const options: listener.Options = listener.Options {
   memory_per_connection: 1 << 20,  // the longest QUERY, while it's parsed
 }
 
+// Something has been sent and then flushed since every question was read, whatever code replied to
+// it. An answer may be sent in parts, so there has also been a flush since the last of them.
 spec fn are_answers_flushed() -> Bool {
-  (after send_answers(_, _) returned _ { listener.Connection.flush returned _ })
+  (after listener.Connection.read_line(_, _) returned line {
+    if protocol.is_question(line) {
+      not after listener.Connection.send(_, _) returned _ {
+        not listener.Connection.flush returned _
+      }
+    }
+  })
+    and (after send_answers(_, _) returned _ { listener.Connection.flush returned _ })
     and (after send_blocks(_) returned _ { listener.Connection.flush returned _ })
     and after send_window(_) returned _ { listener.Connection.flush returned _ }
 }
@@ -30,6 +39,9 @@ pub fn handle_connection(edit connection: listener.Connection) {
   var holds_answer = false
   loop {
     invariant holds_answer or are_answers_flushed()
+    invariant after listener.Connection.read_line(_, _) returned earlier {
+      if protocol.is_question(earlier) { listener.Connection.send returned _ }
+    }
 
     connection.mark_idle()  // A shutdown doesn't wait for a connection that is between requests.
     line = connection.read_line(max_line_size)

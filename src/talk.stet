@@ -50,6 +50,7 @@ pub fn handle_connection(edit connection: listener.Connection) {
 
       // The client may be speaking some other protocol, so nothing more that it says is trusted.
       if refusal is :unknown_command { return }
+      if protocol.is_question(line) { holds_answer = true }  // The error is its answer.
       continue
     }
 

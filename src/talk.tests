@@ -43,3 +43,16 @@ test "nor does the error for a bad question" with scenarios {
     expect write_bytes("a", "{question}ADD 0.5 1\n", 1s).bytes().utf8_lossy() == error
   })
 }
+
+// A write to a client that has sent its uploads and left would end the connection too soon.
+test "the error for a mistaken change is held with the receipts, unless an answer is waiting"
+    with scenarios {
+  (first, sent) = each(
+    ("ADD nan 1\n", ""),
+    ("WINDOW 0\n", ""),
+    ("QUERY nan\nFORGET\n", "ERR bad_score\nERR bad_arguments\n"),
+  )
+  scenarios.run(serve_with_busy_owner, () => {
+    expect write_bytes("a", "{first}ADD 0.5 1\n", 1s).bytes().utf8_lossy() == sent
+  })
+}

@@ -6,6 +6,7 @@
 // pair comes or goes, only the nodes on its path have to be pooled again.
 part fit_balance, fit_drop, fit_proofs
 
+import tasks
 import ./blocks { Block, tallies }
 import ./isotonic { fit_of, sum_over }
 import ./least_squares { Answers, answer_for, mean_at, squared_error }
@@ -37,8 +38,9 @@ pub spec fn Fit.points(self) -> [Block] { points_of(@root.content) }
 
 // `pooled` is out of date while `is_stale`, so that pairs that are added together share one
 // pooling.
-type Node { content: Content, height: Int = 0, pooled: List<Block> = [], is_stale: Bool = true }
+type Node { content: Content, height: Height = 0, pooled: List<Block> = [], is_stale: Bool = true }
   claim is_sorted(@content)
+  claim is_balanced(@content) and @height == height_of(@content)
   claim @is_stale or tallies(@pooled) == fit_of(tallies(points_of(@content)))
 
 // The scores that are less than `pivot` are in `below`, and the rest are in `above`.
@@ -151,26 +153,21 @@ pub fn Fit.add(edit self, more: [Pair]) {
   @root.refresh()
 }
 
-// Forgets the `count` oldest of the held pairs, and calls `pause` between small steps of that. If
-// that returns false, so does this, having forgotten every pair as the quickest way to stop.
-pub fn Fit.forget(edit self, count: Int, pause: fn() -> Bool) -> Bool {
+// Forgets the `count` oldest of the held pairs, and lets other tasks run meanwhile. If this task is
+// canceled, it returns false, having forgotten every pair as the quickest way to stop.
+pub fn Fit.forget(edit self, count: Int) -> Bool {
   proved require @window is not none and 0 <= count <= @accepted - @forgotten
+  claim result == not (let_others_run returned false)
   claim @forgotten == if result { old @forgotten + count } else { @accepted }
   claim @history == old @history and @window == old @window
 
-  var goes_on = remove_by_range(edit @root, edit @queue, count, pause)
-  while goes_on and @root.is_stale {
-    @root.refresh_part()
-    goes_on = pause()
-  }
-
-  if goes_on {
+  if remove_by_range(edit @root, edit @queue, count) and refresh_in_parts(edit @root) {
     @forgotten += count
-  } else {
-    self = Fit { accepted: @accepted, forgotten: @accepted, history: @history, window: @window }
+    return true
   }
 
-  goes_on
+  self = Fit { accepted: @accepted, forgotten: @accepted, history: @history, window: @window }
+  false
 }
 
 // The pairs that won't fit have to be forgotten first, which may take many turns.
@@ -210,6 +207,8 @@ pub fn Fit.snapshot(self) -> Snapshot {
 
 fn Node.add(edit self, pair: Pair) {
   claim has_one_more(points_of(@content), points_of(old @content), pair)
+  claim 0 <= @height - old @height <= 1
+  claim points_of(@content).size >= points_of(old @content).size
 
   @is_stale = true
   match edit @content {
@@ -239,6 +238,8 @@ fn add_to_points(edit points: List<Block>, pair: Pair) {
 // nothing.
 fn Node.remove(edit self, pair: Pair) {
   claim has_one_less(points_of(@content), points_of(old @content), pair)
+  claim 0 <= old @height - @height <= 1
+  claim points_of(@content).size >= points_of(old @content).size - 1
 
   @is_stale = true
   @pooled = []  // It may once have been much longer, and would keep that room.
@@ -269,7 +270,7 @@ fn remove_from_points(edit points: List<Block>, pair: Pair) {
 }
 
 fn Node.refresh(edit self) {
-  claim not @is_stale and points_of(@content) == points_of(old @content)
+  claim not @is_stale and points_of(@content) == points_of(old @content) and @height == old @height
 
   if not @is_stale { return }
   @pooled.clear()

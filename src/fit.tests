@@ -1,5 +1,6 @@
 import random
 import runtime
+import tasks
 import ./memory
 import ./model
 import ./pairs { Outcome, max_score }
@@ -141,7 +142,7 @@ test "a window's fit is the model's over many leaves, and the tree follows the s
   }
 
   while fit.forgotten < fit.accepted {
-    expect fit.forget(min(1 + rng.below(20), fit.accepted - fit.forgotten), () => true)
+    expect fit.forget(min(1 + rng.below(20), fit.accepted - fit.forgotten))
     expect fit.snapshot().blocks == model.fit_of(stream[fit.forgotten..fit.accepted])
     fit.root.expect_balance()
   }
@@ -163,7 +164,7 @@ test "a drop in several ranges leaves the model's fit, and later pairs push out 
   count = each(4000, 30_000, 49_999, 50_000)
   expect fit.root.range_pivots(count).size >= 3
 
-  expect fit.forget(count, () => true)
+  expect fit.forget(count)
   expect fit.snapshot() == Snapshot(50_000, model.fit_of(stream[count..]), count, 50_000)
   fit.root.expect_balance()
 
@@ -174,26 +175,27 @@ test "a drop in several ranges leaves the model's fit, and later pairs push out 
 
 fn steps_so_far() -> Int { runtime.read(:test_steps) else panic("this is a test") }
 
-test "a drop pauses often, and stops at whichever pause it's told to" {
+test "a drop's turns are short, and it stops at whichever one it's canceled" {
   var fit = Fit(50_000)
   fit.add(large_stream())
 
   // These are in sorting the pairs into ranges, in removing them, and in pooling what's left.
-  last_pause = each(1, 150, 201)
-  var pauses = 0, paused_at = steps_so_far()
-  has_finished = fit.forget(10_000, () => {
-    expect steps_so_far() - paused_at < 500_000  // under a millisecond
-    paused_at = steps_so_far()
-    pauses += 1
-    pauses < last_pause
-  })
+  turns = each(1, 150, 205)
+  tasks.cancel_when_with(
+    edit fit,
+    () => for _ in 0..turns {
+      before = steps_so_far()
+      _ = tasks.yield_now()
+      expect steps_so_far() - before < 500_000  // under a millisecond
+    },
+    lent => { expect not lent.forget(10_000) },
+  )
 
-  expect not has_finished and pauses == last_pause
   expect fit.snapshot() == Snapshot(50_000, [], 50_000, 50_000)
 }
 
 // An upload is let in until 70% of the memory is in use, so it has to fit in what's left. It may
-// add three tenths to the fit, and 5 KB for each pair, which is what a new level of the tree takes.
+// add three tenths to the fit, and 5 KB for each pair, which is what splitting a leaf can take.
 test "an upload never makes the fit's memory jump, however its scores are spread" {
   (first, gap) = each((0, 1), (-2000, 1), (1 << 61, 1 << 20), (-(1 << 61), 1 << 50))
   is_falling = each(false, true)
@@ -241,7 +243,7 @@ test "forgetting gives memory back, though the pairs that are left span the same
     before = memory.in_use()
     fit.add(List.filled_by(10_000, _ => Pair { score: rng.below(1 << 50), outcome: rng.below(2) }))
     for held in [4000, 2000, 1000, 0] {
-      expect fit.forget(fit.accepted - fit.forgotten - held, () => true)
+      expect fit.forget(fit.accepted - fit.forgotten - held)
       end_chunks = if held > 0 { 32 << 10 } else { 0 }  // The queue's two may be nearly empty.
       expect memory.in_use() - before < 110 * held + end_chunks + 2000
     }

@@ -10,6 +10,9 @@ const max_leaf_size = 63
 // With a smaller one, joining three leaves could lower a node by two levels at once.
 const min_leaf_size = 24
 
+// No memory could hold a balanced tree that's any higher.
+type Height = Int where 0 <= it <= 100
+
 fn height_of(content: Content) -> Int {
   if content is :branch(_, below, above) { 1 + max(below.height, above.height) } else { 0 }
 }
@@ -18,10 +21,41 @@ fn is_underfull(content: Content) -> Bool {
   content is :leaf(points) and points.size < min_leaf_size
 }
 
+spec fn is_balanced(content: Content) -> Bool {
+  match content {
+    :leaf(points) => points.size <= max_leaf_size
+    :branch(_, below, above) =>
+      (below.height - above.height).abs() <= 1 and is_filled(below) and is_filled(above)
+  }
+}
+
+spec fn is_filled(node: Node) -> Bool { points_of(node.content).size >= min_leaf_size }
+
+// What one pair, coming or going, can make of a balanced node.
+spec fn is_nearly_balanced(content: Content) -> Bool {
+  match content {
+    :leaf(points) => points.size <= max_leaf_size + 1
+    :branch(_, below, above) => if is_filled(below) and is_filled(above) {
+      (below.height - above.height).abs() <= 2
+    } else {
+      (below.height - above.height).abs() <= 1
+        and points_of(below.content).size >= min_leaf_size - 1
+        and points_of(above.content).size >= min_leaf_size - 1
+    }
+  }
+}
+
 // Mends a node after one pair has come or gone beneath it.
 inline fn rebalance(edit content: Content) {
-  proved require is_sorted(content)
-  claim is_sorted(content) and points_of(content) == points_of(old content)
+  proved require is_sorted(content) and is_nearly_balanced(content)
+  claim is_sorted(content) and is_balanced(content) and points_of(content) == points_of(old content)
+  claim if is_balanced(old content) {
+    height_of(content) == height_of(old content)
+  } else if (old content) is :leaf(_) {
+    height_of(content) == 1
+  } else {
+    -1 <= height_of(content) - height_of(old content) <= 0
+  }
 
   match content {
     :leaf(points) => if points.size > max_leaf_size { content = spread(points) }
@@ -46,8 +80,10 @@ fn list_points(content: Content) -> List<Block> {
 
 // Shares `points` evenly among new leaves.
 fn spread(points: [Block]) -> Content {
-  proved require are_points(points)
-  claim points_of(result) == points and is_sorted(result)
+  proved require are_points(points) and points.size <= 4 * max_leaf_size
+  decreases points.size
+  claim points_of(result) == points and is_sorted(result) and is_balanced(result)
+  claim height_of(result) == Int(points.size > max_leaf_size) + Int(points.size > 2 * max_leaf_size)
 
   if points.size > max_leaf_size {
     middle = points.size / 2
@@ -67,19 +103,24 @@ fn spread(points: [Block]) -> Content {
 // Moves part of the higher side of a branch over to the lower side.
 fn rotated(take content: Content) -> Content {
   proved require is_sorted(content)
-  claim points_of(result) == points_of(old content) and is_sorted(result)
+    and content is :branch(_, below, above)
+    and is_filled(below)
+    and is_filled(above)
+    and (below.height - above.height).abs() == 2
+  claim points_of(result) == points_of(old content) and is_sorted(result) and is_balanced(result)
+  claim -1 <= height_of(result) - height_of(old content) <= 0
 
   (below, pivot, above) = parts_of(content)
   if below.height > above.height {
     (outer, lower, inner) = parts_of(take below.content)
-    if inner.height <= outer.height { return :branch(lower, outer, joined(inner, pivot, above)) }
+    if inner.height <= outer.height { return :branch(lower, outer, branch_of(inner, pivot, above)) }
     (first, middle, second) = parts_of(take inner.content)
-    :branch(middle, joined(outer, lower, first), joined(second, pivot, above))
+    :branch(middle, branch_of(outer, lower, first), branch_of(second, pivot, above))
   } else {
     (inner, upper, outer) = parts_of(take above.content)
-    if inner.height <= outer.height { return :branch(upper, joined(below, pivot, inner), outer) }
+    if inner.height <= outer.height { return :branch(upper, branch_of(below, pivot, inner), outer) }
     (first, middle, second) = parts_of(take inner.content)
-    :branch(middle, joined(below, pivot, first), joined(second, upper, outer))
+    :branch(middle, branch_of(below, pivot, first), branch_of(second, upper, outer))
   }
 }
 
@@ -88,14 +129,15 @@ fn parts_of(take content: Content) -> (Node, Score, Node) {
   (below, pivot, above)
 }
 
-fn joined(take below: Node, pivot: Score, take above: Node) -> Node {
+fn branch_of(take below: Node, pivot: Score, take above: Node) -> Node {
   proved require is_sorted(:branch(pivot, below, above))
+  proved require is_balanced(:branch(pivot, below, above))
 
   node_of(:branch(pivot, below, above))
 }
 
 fn node_of(take content: Content) -> Node {
-  proved require is_sorted(content)
+  proved require is_sorted(content) and is_balanced(content)
 
   Node { height: height_of(content), content }
 }

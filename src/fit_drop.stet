@@ -3,20 +3,50 @@
 // each would wait for a different part of a large tree to be read from memory.
 part of fit
 
-const pairs_per_pause = 100
-const max_pooling_height = 6  // so that at most 64 leaves are pooled between pauses
+const pairs_per_turn = 100
+const max_pooling_height = 6  // so that at most 64 leaves are pooled in a turn
 const max_range_height = 8    // so that a range's leaves, at most 256, fit in a processor's cache
 const min_range_pairs = 1000  // so that a small drop doesn't pay for all of a large tree's ranges
 
-// Takes the `count` oldest pairs out of the tree and the queue, unless `pause` returns false.
-fn remove_by_range(
-  edit root: Node,
-  edit queue: PairQueue,
-  count: Int,
-  pause: fn() -> Bool,
-) -> Bool {
+spec fn count_at(all: [Pair], score: Int) -> Int { all.count(pair => pair.score == score) }
+
+spec fn outcomes_at(all: [Pair], score: Int) -> Int {
+  all.sum(pair => if pair.score == score { pair.outcome } else { 0 })
+}
+
+// As `are_counts_of`, for the pairs that are `waiting` to be removed together with the `others`.
+spec fn are_counts_with(points: [Block], waiting: [PairQueue], others: [Pair]) -> Bool {
+  (every score: Score {
+    weight_at(points, score)
+      == waiting.sum(range => count_at(range.items(), score)) + count_at(others, score)
+  })
+    and every score: Score {
+      positives_at(points, score)
+        == waiting.sum(range => outcomes_at(range.items(), score)) + outcomes_at(others, score)
+    }
+}
+
+// `after` is `before` with the pairs in `gone` no longer counted.
+spec fn is_without(after: [Block], before: [Block], gone: [Pair]) -> Bool {
+  total_weight(after) == total_weight(before) - gone.size
+    and (every score: Score {
+      weight_at(after, score) == weight_at(before, score) - count_at(gone, score)
+    })
+    and every score: Score {
+      positives_at(after, score) == positives_at(before, score) - outcomes_at(gone, score)
+    }
+}
+
+// What the tree will weigh once the `waiting` pairs are out.
+spec fn weight_besides(root: Node, waiting: [PairQueue]) -> Int {
+  total_weight(points_of(root.content)) - waiting.sum(range => range.items().size)
+}
+
+// Takes the `count` oldest pairs out of the tree and the queue, unless the task is canceled.
+fn remove_by_range(edit root: Node, edit queue: PairQueue, count: Int) -> Bool {
   proved require 0 <= count <= queue.items().size
   proved require are_counts_of(points_of(root.content), queue.items())
+  claim result == not (let_others_run returned false)
   claim if result {
     queue.items() == (old queue).items()[count..]
       and are_counts_of(points_of(root.content), queue.items())
@@ -28,21 +58,44 @@ fn remove_by_range(
   pivots = root.range_pivots(count)
   var waiting = List.filled(pivots.size, PairQueue())
   for done in 0..count {
+    invariant queue.items() == (old queue).items()[done..]
+    invariant are_counts_with(points_of(root.content), waiting, queue.items())
+    invariant weight_besides(root, waiting) == total_weight(points_of(old root.content)) - done
+
     pair = queue.pop()
     range = pivots.partition_point(pivot => pivot <= pair.score)
     if range < waiting.size { waiting[range].push(pair) } else { root.remove(pair) }
-    if done % pairs_per_pause == 0 and not pause() { return false }
+    if done % pairs_per_turn == 0 and not let_others_run() { return false }
+  }
+
+  while waiting.pop() is some(range) {
+    invariant are_counts_with(points_of(root.content), waiting, queue.items())
+    invariant weight_besides(root, waiting) == total_weight(points_of(old root.content)) - count
+
+    if not remove_all(edit root, range) { return false }
+  }
+
+  true
+}
+
+fn remove_all(edit root: Node, take range: PairQueue) -> Bool {
+  claim result == not (let_others_run returned false)
+  claim if result {
+    is_without(points_of(root.content), points_of(old root.content), (old range).items())
   }
 
   var done = 0
-  while edit waiting.last() is some(range) {
-    if range.is_empty() {
-      _ = waiting.pop()
-    } else {
-      root.remove(range.pop())
-      done += 1
-      if done % pairs_per_pause == 0 and not pause() { return false }
-    }
+  while not range.is_empty() {
+    invariant 0 <= done <= (old range).items().size and range.items() == (old range).items()[done..]
+    invariant is_without(
+      points_of(root.content),
+      points_of(old root.content),
+      (old range).items()[..done],
+    )
+
+    root.remove(range.pop())
+    done += 1
+    if done % pairs_per_turn == 0 and not let_others_run() { return false }
   }
 
   true
@@ -55,9 +108,22 @@ fn Node.range_pivots(self, count: Int) -> List<Score> {
   below.range_pivots(count / 2) + [pivot] + above.range_pivots(count / 2)
 }
 
-// Does a small part of `refresh`. Calling it until the node isn't stale does all of it.
+// Does what `refresh` does, unless the task is canceled.
+fn refresh_in_parts(edit root: Node) -> Bool {
+  claim result == not (let_others_run returned false)
+  claim points_of(root.content) == points_of(old root.content)
+  claim if result { not root.is_stale }
+
+  while root.is_stale {
+    root.refresh_part()
+    if not let_others_run() { return false }
+  }
+
+  true
+}
+
 fn Node.refresh_part(edit self) {
-  claim points_of(@content) == points_of(old @content)
+  claim points_of(@content) == points_of(old @content) and @height == old @height
 
   if @height > max_pooling_height and edit @content is :branch(_, below, above) {
     if below.is_stale { return below.refresh_part() }
@@ -66,3 +132,6 @@ fn Node.refresh_part(edit self) {
 
   @refresh()
 }
+
+// Returns false if the task has been canceled. A claim can't name `tasks.yield_now` itself.
+pub fn let_others_run() -> Bool { tasks.yield_now() }

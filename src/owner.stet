@@ -3,7 +3,7 @@
 import tasks
 import server/config
 import server/mailbox
-import ./fit { Fit, forgotten_within }
+import ./fit { Fit, forgotten_within, let_others_run }
 import ./pairs { Pair }
 import ./snapshot { Snapshot }
 import ./window { WindowReport, WindowSize }
@@ -149,12 +149,9 @@ fn trim(edit fit: Fit, last: Int, size: WindowSize) -> Receipt {
   }
 
   // Questions get their turns in here. Unlike an upload, this could outlast a shutdown.
-  if not fit.forget(max(last - fit.forgotten, 0), let_others_run) { return :stopped }
+  if not fit.forget(max(last - fit.forgotten, 0)) { return :stopped }
 
   fit.resize(size)
   Published.publish(Frozen.of(fit.snapshot()))
   :window(WindowReport { accepted: fit.accepted, held: fit.accepted - fit.forgotten, size })
 }
-
-// Returns false if the owner has been canceled. A claim can't name `tasks.yield_now` itself.
-fn let_others_run() -> Bool { tasks.yield_now() }

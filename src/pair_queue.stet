@@ -13,9 +13,8 @@ pub type PairQueue {
   claim if @chunks.size > 0 { @start < @chunks[0].size } else { @start == 0 }
 
 pub spec fn PairQueue.items(self) -> [Pair] {
-  proof if @chunks.size > 0 { split_at_ends(@chunks.items()) }
-
-  joined(@chunks.items())[@start..]
+  all = joined(@chunks.items())
+  all[min(@start, all.size)..]
 }
 
 spec fn joined(chunks: [List<Pair>]) -> [Pair] { chunks.flat_map(chunk => chunk) }
@@ -53,6 +52,9 @@ pub fn PairQueue.push(edit self, pair: Pair) {
     chunk.push(pair)
     @chunks.push_back(chunk)
   }
+
+  proof if before.size > 0 { split_at_ends(before) }
+  prove joined(@chunks.items()) == joined(before) + [pair]
 }
 
 pub fn PairQueue.extend(edit self, more: [Pair]) {

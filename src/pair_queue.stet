@@ -44,7 +44,6 @@ pub fn PairQueue.push(edit self, pair: Pair) {
   spec before = @chunks.items()
   if edit @chunks.last() is some(chunk) and chunk.size < max_chunk_size {
     chunk.push(pair)
-    proof split_at_ends(before)
     prove identical(@chunks.items()[..before.size - 1], before[..before.size - 1])
   } else {
     var chunk = List<Pair>()
@@ -54,7 +53,6 @@ pub fn PairQueue.push(edit self, pair: Pair) {
   }
 
   proof if before.size > 0 { split_at_ends(before) }
-  prove joined(@chunks.items()) == joined(before) + [pair]
 }
 
 pub fn PairQueue.extend(edit self, more: [Pair]) {

@@ -1,8 +1,5 @@
 # Notes
 
-## Open question
-**Is pooling the right way to keep smoothed answers in order?** Add-one smoothing moves a small block further than a large one, so by itself it can break rule 4, which SPEC.md also gives. A block with 0 positives in 1 pair would answer 0.333333333, and a higher one with 1 in 10 only 0.166666667. Rule 4 is kept: blocks whose credited means would fall are pooled for `QUERY`, credits and all, so those two both answer 3 in 15. A block that's in order with all the others gets just what the ticket says. The clash is common: in a trial with `--window 5000` and rare positives, 191 of 200 fits had one. Raising the later answers instead would let one pair lift most of the range to a third.
-
 ## Rules that must always hold
 The *held* pairs are those that were accepted and haven't been forgotten. A *change* is an upload, a `WINDOW size` or a `FORGET`.
 
@@ -19,6 +16,7 @@ The *held* pairs are those that were accepted and haven't been forgotten. A *cha
 
 ## Other rules
 - Neighbors with equal means are one block. A block comes apart again when new or forgotten pairs call for it.
+- With `--smooth`, blocks whose credited means would fall are pooled for `QUERY`, credits and all, which keeps rule 4. So 0 positives in 1 pair, below 1 in 10, both answer 3 in 15. A block that's in order with all the others keeps its own credited mean.
 - Changes are taken a line at a time, in order of arrival, whatever their size. So uploads wait while a `WINDOW size` or a `FORGET` drops pairs.
 - A size, or the number after `FORGET`, may have leading zeros, but no sign. `ERR bad_arguments` comes before `ERR no_window`, and that before `ERR too_far`.
 - A server that's short of memory refuses an upload even if its window is full, and would have forgotten as many pairs.
@@ -27,5 +25,5 @@ The *held* pairs are those that were accepted and haven't been forgotten. A *cha
 - A connection that begins as an HTTP request does is closed with no reply.
 - The replies to changes that arrive together may be sent together, after the last of them. The answer to a question doesn't wait for a later change.
 - If a connection ends before an `ADD` is answered, its pairs may all be in or all be out. Sending them again may count them twice. A `WINDOW size` or a `FORGET` that isn't answered is likewise done whole or not at all.
-- A connection that's silent for 60 s, or reads nothing of a reply for that long, is closed. When memory is short, one that needs more may be reset.
+- A connection that's silent for 60 s, or reads nothing of a reply for that long, is closed. A very slow reader may be closed too, such as one that reads 500 bytes a second. When memory is short, one that needs more may be reset.
 - SIGTERM lets the requests that have arrived finish, for up to 2 s, and then the server exits with 0, even if it's still dropping pairs.

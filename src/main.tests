@@ -226,6 +226,15 @@ test "a smoothed answer doesn't fall as the score rises, and BLOCKS shows no poo
   })
 }
 
+test "blocks whose credited means would fall share one answer" with scenarios {
+  with_options(["--smooth"], () => {
+    expect send("a", "ADD 1 0 2 1\nADD{" 2 0".repeat(9)}\n") == "OK 2\nOK 11\n"
+    expect send("a", "QUERY 1 2\n") == "OK 11 0.200000000 0.200000000\n"
+    expect send("a", "BLOCKS\n").lines()
+      == ["OK 11 2", "1 1 1 0 0.000000000", "2 2 10 1 0.100000000"]
+  })
+}
+
 test "a line that isn't a command closes the connection" with scenarios {
   with_server(() => {
     reply = write_bytes("a", "{each("HELLO", "add 1 1", "")}\nADD 0.1 1\n", 1s)

@@ -11,19 +11,20 @@ The *held* pairs are those that were accepted and haven't been forgotten. A *cha
 6. The blocks are the isotonic fit of the held pairs, in whatever order those came.
 7. A forgotten pair leaves no trace and never returns. The blocks and probabilities are exactly those of a fresh server that was sent only the held pairs.
 8. The held pairs are always the latest ones accepted, and never more than the window's size. Only the window and `FORGET` forget a pair, so a server without `--window` holds them all.
-9. Memory depends on the pairs held, and not on how many have passed through.
+9. Memory depends on the pairs held, and not on how many have passed through. A window that's sized as README.md says goes on taking uploads, however tightly its scores are clustered.
 10. `--smooth` changes nothing but `QUERY`'s probabilities. Its credits are never counted in `BLOCKS`, `n` or `held`.
+11. No reply to a question, even an error, waits for a change that was sent after it.
 
 ## Other rules
 - Neighbors with equal means are one block. A block comes apart again when new or forgotten pairs call for it.
 - With `--smooth`, blocks whose credited means would fall are pooled for `QUERY`, credits and all, which keeps rule 4. So 0 positives in 1 pair, below 1 in 10, both answer 3 in 15. A block that's in order with all the others keeps its own credited mean.
-- Changes are taken a line at a time, in order of arrival, whatever their size. So uploads wait while a `WINDOW size` or a `FORGET` drops pairs.
+- Changes are taken a line at a time, in order of arrival, whatever their size. So uploads wait while a `WINDOW size` or a `FORGET` drops pairs. That takes at most about as long as uploading the pairs that are kept, plus a second for each million dropped.
 - A size, or the number after `FORGET`, may have leading zeros, but no sign. `ERR bad_arguments` comes before `ERR no_window`, and that before `ERR too_far`.
 - A server that's short of memory refuses an upload even if its window is full, and would have forgotten as many pairs.
 - A score is read as the nearest 64-bit float, and -0 is the same score as 0. `BLOCKS` prints the fewest significant digits that read back as that float, with an exponent such as `e-7` or `e+21` if it's very small or large.
 - Commands are in capitals, words are parted by spaces or tabs (or a form feed or a lone CR), and a line ends with LF or CR LF. An empty line, or one that isn't UTF-8, is an unknown command. A line that's cut off counts for nothing.
 - A connection that begins as an HTTP request does is closed with no reply.
-- The replies to changes that arrive together may be sent together, after the last of them. The answer to a question doesn't wait for a later change.
+- The replies to changes that arrive together may be sent together, after the last of them. So may the error for a mistaken change, and `WINDOW` with any word after it counts as a change.
 - If a connection ends before an `ADD` is answered, its pairs may all be in or all be out. Sending them again may count them twice. A `WINDOW size` or a `FORGET` that isn't answered is likewise done whole or not at all.
 - A connection that's silent for 60 s, or reads nothing of a reply for that long, is closed. A very slow reader may be closed too, such as one that reads 500 bytes a second. When memory is short, one that needs more may be reset.
 - SIGTERM lets the requests that have arrived finish, for up to 2 s, and then the server exits with 0, even if it's still dropping pairs.

@@ -17,7 +17,7 @@ Then, in bash:
     0.4 0.6 2 1 0.500000000
     0.9 0.9 1 1 1.000000000
 
-The pairs are kept only in memory, at about 75 bytes for each different score. It's more if they make thousands of blocks, which take up to 2 KB each. There's no sign-in, so listen only where every caller is trusted. An upload that's built to exhaust memory can overrun a small limit, and the server then answers nobody until a restart. After 200,000 pairs that were arranged for it, one line added 30 MB, which stopped a nearly full server with a limit of 96 MB.
+The pairs are kept only in memory, at about 60 bytes for each different score and at most 100, however close together the scores are. It's more if they make thousands of blocks, which take up to 2 KB each. There's no sign-in, so listen only where every caller is trusted. An upload that's built to exhaust memory can overrun a small limit, and the server then answers nobody until a restart. After 200,000 pairs that were arranged for it, one line added 7 MB, which stopped a nearly full server with a limit of 24 MB.
 
 ## Following drift
 With `--window SIZE`, from 1 to 1000000000, the server holds at most the latest SIZE pairs and forgets older ones. It answers as a fresh server would that was sent only the held pairs. Pairs are numbered from 1 as they're accepted, left to right within a line.
@@ -38,7 +38,9 @@ Here the fifth pair pushes out the first, and then `FORGET` drops all but the fi
 
 When a new model ships, send `FORGET` with the number of the old model's last pair.
 
-A held pair takes 90 to 120 bytes if the scores all differ, and under 30 if there are few of them, however many pairs have passed through. Choose a size whose pairs fit in 70% of the memory limit, or uploads will get `ERR full` until `WINDOW size` or `FORGET` makes room.
+Allow 120 bytes for each held pair, however the scores are spread or clustered, and however many pairs have passed through. Most take about 90 if the scores all differ, and under 20 if there are only a few hundred of them. Choose a size whose pairs fit in 70% of the memory limit, or uploads will get `ERR full` until `WINDOW size` or `FORGET` makes room. Dropping only a few percent of the pairs may not be enough.
+
+A drop works on a full server, but it can take memory as well as free it, since it may uncover blocks. None that was tried added more than a tenth. It hasn't been ruled out that pairs that are built for it can make a drop overrun the limit, as an upload can.
 
 ## Never answering with certainty
 With `--smooth`, which works with or without `--window`, `QUERY` credits each block with one more positive pair and one more negative pair than it holds. The answer is `(positives + 1) / (weight + 2)`, rounded to nine places and kept from 0.000000001 to 0.999999999. So 3 positives in 8 pairs count as 4 in 10, or 0.400000000, and 1 in 1 counts as 2 in 3. `BLOCKS`, `n` and `held` still show only the real pairs.
@@ -85,13 +87,14 @@ A *snapshot* is a finished copy of the fit, which questions are answered from. A
 
 These rules are proved of the separate steps, such as reading a line, making a change or working out an answer, when the step doesn't panic. The code that joins the steps is only tested. It passes on the options, picks the step for each request, carries requests between connections and the fit, and writes the answers as text.
 
-The fit (src/fit.stet and src/fit_proofs.stet):
+The fit (src/fit.stet and its parts):
 - In every snapshot, the blocks are in order and don't overlap, their exact means rise, and their weights sum to the number of pairs held.
 - The held pairs are the latest ones added, and never more than the window's size. Without a window, every pair is held.
 - Each held pair is counted once. A block's weight and positives count exactly the held pairs whose scores are from its `low` to its `high`.
 - The blocks are the isotonic fit. No answers that never fall as the score rises have less squared error on the held pairs than the blocks' means, before rounding or smoothing.
 - The blocks are exactly what the textbook algorithm (pool adjacent violators, in src/isotonic.stet) gives. The same held pairs give the same blocks, in whatever order they came.
 - A forgotten pair leaves no trace in the blocks or the probabilities, smoothed or not. They're those of a new fit that was given only the held pairs.
+- The tree that holds the scores is always balanced, with 24 to 63 different scores in each leaf once it has more than one leaf. What that takes in bytes is only tested.
 
 Answers (src/snapshot.stet and src/smoothing.stet):
 - A snapshot that holds any pairs has an answer for every score. It's between 0 and 1, and never falls as the score rises, smoothed or not.
@@ -109,7 +112,7 @@ Requests (src/protocol.stet, src/talk.stet and src/owner.stet):
 - A `WINDOW size` or a `FORGET` forgets just the pairs that it should, and brings none back. It's refused only when there's no window, or `FORGET`'s number is above `n`, and then nothing changes.
 - A change's snapshot is in place before the change is confirmed, and has all of the change. A change that's refused, or cut short by a shutdown, makes no snapshot. Nothing but a change alters the pairs held or replaces the snapshot.
 - The reply to a question fetches a snapshot just once, however slowly it's read. That this is the latest snapshot is only tested.
-- That reply is sent before its connection waits on a later change.
+- That reply, or the error for a bad question, is sent before its connection waits on a later change. Telling a bad question from a bad change is only tested.
 
 ## What's only tested
 - That replies to concurrent clients fit one order of the requests, that an upload, a `WINDOW size` or a `FORGET` is seen whole or not at all, and that a confirmed one is in every later answer.
@@ -117,17 +120,18 @@ Requests (src/protocol.stet, src/talk.stet and src/owner.stet):
 - That every valid line is accepted, which error a bad one gets, which values `--window` takes and that it sets the window's size, that `--smooth` takes none and turns smoothing on, that a word becomes the right score, and that scores keep the order of their numbers.
 - That other requests get a turn during a large upload, or while many pairs are dropped. That no change follows one that a shutdown cut short, so that a half-done drop is never seen.
 - That the fit's memory grows in small steps, and that a slow reader holds little.
-- That a window's memory follows the pairs held, and that forgetting makes room on a full server.
+- That a window's memory follows the pairs held, whatever the gaps between their scores. That a drop fits in what a full server has left, and makes room.
+- How long a drop takes.
 - Shutdown, exit codes, the 60 s timeouts, the longest lines, and a server that has no memory left for pairs or no room for a connection.
 
-The tests also compare the blocks and the smoothed answers with a model that finds them another way.
+The tests also compare the blocks and the smoothed answers with a model that finds them another way. slow/largest.stet has the checks that `stet test --scripts` leaves out, and says how to run them.
 
 ## What's checked at run time
 Overflow of a count, which would take 2^63 pairs, the depth of the fit's tree, that a pair that's being forgotten is found there, and that a few numbers are in range, such as a score's bits and a mean. If one of those checks failed, it would end the connection, or the whole server if it was in the fit.
 
 ## Speed
-With five million different scores, one core took about 110,000 pairs a second in lines of 1,000, or 45,000 a second in lines of one. A query waited 1 to 2 ms meanwhile, and at worst 10 ms. Those scores made a few hundred blocks. With 19,000 blocks, lines of one ran at 1,000 to 2,000 a second.
+With five million different scores, one core took about 110,000 pairs a second in lines of 1,000, or 45,000 a second in lines of one. A query waited 1 to 2 ms meanwhile, and at worst 10 ms. Those scores made a few hundred blocks. With 19,000 blocks, lines of one ran at about 12,000 a second.
 
-A full window of a million different scores took 90,000 to 170,000 pairs a second in lines of 1,000. Dropping all million took 2 to 3 s, during which uploads waited, and a question waited under 3 ms.
+A full window of a million different scores took 90,000 to 170,000 pairs a second in lines of 1,000. Dropping all of three million took 0.8 s, and all of 29 million 8.5 s. Dropping one million of 30 million took 1.8 s. Uploads waited meanwhile, and a question waited under 5 ms.
 
-`--smooth` made no measurable difference to queries, or to uploads with a few hundred blocks. It adds about 8 ns a block to each change. So with 19,000 blocks, lines of one ran about 15% slower, or at half the speed if they all had the highest score.
+`--smooth` made no measurable difference to queries, or to uploads with a few hundred blocks. It adds about 8 ns a block to each change. So with 19,000 blocks, lines of one ran at a half to a third of the speed.

@@ -3,21 +3,15 @@
 ## Rules that must always hold
 The *held* pairs are those that were accepted and haven't been forgotten. A *change* is an upload, a `WINDOW size` or a `FORGET`.
 
-1. Block means never fall as scores rise.
-2. Every held pair is counted once, so the block weights sum to the pairs accepted less those forgotten. A refused change counts for nothing, and forgets nothing.
-3. A calibrated answer is between 0 and 1. With `--smooth` it's never 0 or 1, but from 0.000000001 to 0.999999999.
-4. Within one snapshot, a higher score never gets a lower answer, with or without `--smooth`.
-5. Changes take their turns in one order, and every reply comes from the state after some prefix of them. None shows a merge or a change half done, and an upload and the forgetting that it causes are one step. That prefix has every change that was confirmed before the question was sent.
-6. The blocks are the isotonic fit of the held pairs, in whatever order those came.
-7. A forgotten pair leaves no trace and never returns. The blocks and probabilities are exactly those of a fresh server that was sent only the held pairs.
-8. The held pairs are always the latest ones accepted, and never more than the window's size. Only the window and `FORGET` forget a pair, so a server without `--window` holds them all.
-9. Memory depends on the pairs held, and not on how many have passed through. A window that's sized as README.md says goes on taking uploads, however tightly its scores are clustered.
-10. `--smooth` changes nothing but `QUERY`'s probabilities. Its credits are never counted in `BLOCKS`, `n` or `held`.
-11. No reply to a question, even an error, waits for a change that was sent after it.
+1. The blocks are the isotonic fit of the held pairs, so their means never fall as scores rise. The order of the pairs plays no part, and nor does a forgotten pair: the blocks and probabilities are exactly those of a fresh server that was sent only the held pairs.
+2. The held pairs are the latest ones accepted, and never more than the window's size. Only the window and `FORGET` forget a pair, and it never returns. The block weights count each held pair once and nothing else, not even the credits of `--smooth`. A refused change counts for nothing, and forgets nothing.
+3. A calibrated answer is between 0 and 1, and within one snapshot a higher score never gets a lower one. With `--smooth` it's never 0 or 1, but from 0.000000001 to 0.999999999.
+4. Changes take their turns in one order, and every reply comes from the state after some prefix of them. None shows a merge or a change half done, and an upload and the forgetting that it causes are one step. That prefix has every change that was confirmed before the question was sent.
+5. No reply to a question, even an error, waits for a change that was sent after it.
+6. Memory depends on the pairs held, and not on how many have passed through. A window that's sized as README.md says goes on taking uploads, however tightly its scores are clustered.
 
 ## Other rules
 - Neighbors with equal means are one block. A block comes apart again when new or forgotten pairs call for it.
-- With `--smooth`, blocks whose credited means would fall are pooled for `QUERY`, credits and all, which keeps rule 4. So 0 positives in 1 pair, below 1 in 10, both answer 3 in 15. A block that's in order with all the others keeps its own credited mean.
 - Changes are taken a line at a time, in order of arrival, whatever their size. So uploads wait while a `WINDOW size` or a `FORGET` drops pairs. That takes at most about as long as uploading the pairs that are kept, plus a second for each million dropped.
 - A size, or the number after `FORGET`, may have leading zeros, but no sign. `ERR bad_arguments` comes before `ERR no_window`, and that before `ERR too_far`.
 - A server that's short of memory refuses an upload even if its window is full, and would have forgotten as many pairs.

@@ -42,8 +42,10 @@ Allow 120 bytes for each held pair, however the scores are spread or clustered, 
 
 A drop works on a full server, but it can take memory as well as free it, since it may uncover blocks. None that was tried added more than a tenth. It hasn't been ruled out that pairs that are built for it can make a drop overrun the limit, as an upload can.
 
+Uploads wait during a drop. If it's very large, uploaders that give up and reconnect can use up the connections, and new clients then get `ERR busy`.
+
 ## Never answering with certainty
-With `--smooth`, which works with or without `--window`, `QUERY` credits each block with one more positive pair and one more negative pair than it holds. The answer is `(positives + 1) / (weight + 2)`, rounded to nine places and kept from 0.000000001 to 0.999999999. So 3 positives in 8 pairs count as 4 in 10, or 0.400000000, and 1 in 1 counts as 2 in 3. `BLOCKS`, `n` and `held` still show only the real pairs.
+With `--smooth`, which works with or without `--window`, `QUERY` credits each block with one more positive pair and one more negative pair than it holds. The answer is `(positives + 1) / (weight + 2)`, rounded to nine places and kept from 0.000000001 to 0.999999999. So 3 positives in 8 pairs count as 4 in 10, or 0.400000000, and 1 in 1 counts as 2 in 3. Nothing else changes, so `BLOCKS`, `n` and `held` show only the real pairs.
 
 The credit moves a small block further than a large one, which could give a higher score a lower answer. Where it would, neighbors are pooled, credits and all, until the answers no longer fall. That's common at the ends of the range. A block whose credited mean is in order with all the others keeps it.
 

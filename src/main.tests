@@ -9,20 +9,13 @@ import server/scenarios {
 import ./model
 import ./pairs { Pair }
 
-fn with_server(scenario: fn()) {
-  scenarios.run(main, settings: ["--listen", "127.0.0.1:8090"], scenario)
-}
-
-fn with_window(size: Int, scenario: fn()) {
-  scenarios.run(main, settings: ["--listen", "127.0.0.1:8090", "--window", "{size}"], scenario)
-}
-
-fn with_options(options: [Str], scenario: fn()) {
-  scenarios.run(main, settings: ["--listen", "127.0.0.1:8090"] + options, scenario)
+// Starts a fresh server, with these options after its address.
+pub fn with_server(options: Str = "", scenario: fn()) {
+  scenarios.run(main, settings: "--listen 127.0.0.1:8090 {options}".words().list(), scenario)
 }
 
 // Sends text on the named connection, which stays open, and returns what arrives within a second.
-fn send(connection: Str, text: Str) -> Text {
+pub fn send(connection: Str, text: Str) -> Text {
   write_bytes(connection, text, 1s).bytes().utf8_lossy()
 }
 
@@ -113,7 +106,7 @@ test "an upload that's refused for memory leaves no trace once there's room agai
 }
 
 test "a window holds the latest pairs, and the count goes on" with scenarios {
-  with_window(4, () => {
+  with_server("--window 4", () => {
     expect send("a", "WINDOW\n") == "OK 0 0 4\n"
     expect send("a", "ADD 0.1 0 0.4 1 0.6 0 0.9 1\nADD 0.7 0\n") == "OK 4\nOK 5\n"
     expect send("a", "BLOCKS\n").lines()
@@ -127,7 +120,7 @@ test "a window holds the latest pairs, and the count goes on" with scenarios {
 }
 
 test "a window can be resized and emptied, and forgotten pairs never return" with scenarios {
-  with_window(4, () => {
+  with_server("--window 4", () => {
     _ = send("a", "ADD 0.1 0 0.4 1 0.6 0 0.9 1\nADD 0.7 0\n")
     expect send("a", "ADD 0.9 0\nBLOCKS\n").lines()
       == ["OK 6", "OK 6 2", "0.6 0.7 2 0 0.000000000", "0.9 0.9 2 1 0.500000000"]
@@ -152,7 +145,7 @@ test "a window can be resized and emptied, and forgotten pairs never return" wit
 }
 
 test "a server that's short of memory still resizes and forgets" with scenarios {
-  with_window(4, () => {
+  with_server("--window 4", () => {
     _ = send("a", "ADD 1 0 2 0 3 1 4 1\n")
     runtime.simulate_memory_shortage(true)
     expect send("a", "WINDOW\nWINDOW 3\nWINDOW 9\nFORGET 2\n").lines()
@@ -170,7 +163,7 @@ test "a server without a window says so, and the connection goes on" with scenar
 }
 
 test "a refused upload forgets nothing" with scenarios {
-  with_window(2, () => {
+  with_server("--window 2", () => {
     expect send("a", "ADD 1 0 2 1\nADD 3 0 4 2\n") == "OK 2\nERR bad_outcome\n"
     runtime.simulate_memory_shortage(true)
     expect send("a", "ADD 3 0\n") == "ERR full\n"
@@ -181,7 +174,7 @@ test "a refused upload forgets nothing" with scenarios {
 }
 
 test "smoothing credits each block in a query's answers, and nowhere else" with scenarios {
-  with_options(["--smooth"], () => {
+  with_server("--smooth", () => {
     expect send("a", "QUERY 0.5\nBLOCKS\n") == "ERR no_data\nOK 0 0\n"
     expect send("a", "ADD 0.1 0 0.4 1 0.6 0 0.9 1\n") == "OK 4\n"
     expect send("a", "QUERY -5 0.1 0.3 0.5 0.7 0.9 2\n")
@@ -204,7 +197,7 @@ test "without smoothing, the same pairs give answers of 0 and 1" with scenarios 
 }
 
 test "smoothing follows a window, with the options in either order" with scenarios {
-  with_options(each("--smooth --window 4", "--window 4 --smooth").words().list(), () => {
+  with_server(each("--smooth --window 4", "--window 4 --smooth"), () => {
     expect send("a", "ADD 0.1 0 0.4 1 0.6 0 0.9 1 0.7 0\n") == "OK 5\n"
     expect send("a", "QUERY 0.1 0.9\n") == "OK 5 0.400000000 0.666666667\n"
     expect send("a", "FORGET 4\nQUERY 0.9\n") == "OK 5 1 4\nOK 5 0.333333333\n"
@@ -214,7 +207,7 @@ test "smoothing follows a window, with the options in either order" with scenari
 
 test "a smoothed answer doesn't fall as the score rises, and BLOCKS shows no pooling"
     with scenarios {
-  with_options(["--smooth"], () => {
+  with_server("--smooth", () => {
     _ = send("a", "ADD 1 0 2 1{" 2 0".repeat(9)} 3 1\n")
     expect send("a", "QUERY 1 2 3\n") == "OK 12 0.200000000 0.200000000 0.666666667\n"
     expect send("a", "BLOCKS\n").lines()
@@ -227,7 +220,7 @@ test "a smoothed answer doesn't fall as the score rises, and BLOCKS shows no poo
 }
 
 test "blocks whose credited means would fall share one answer" with scenarios {
-  with_options(["--smooth"], () => {
+  with_server("--smooth", () => {
     expect send("a", "ADD 1 0 2 1\nADD{" 2 0".repeat(9)}\n") == "OK 2\nOK 11\n"
     expect send("a", "QUERY 1 2\n") == "OK 11 0.200000000 0.200000000\n"
     expect send("a", "BLOCKS\n").lines()
@@ -388,11 +381,14 @@ test "replies during concurrent uploads fit one order of the requests" with scen
 }
 
 test "they do when clients also resize the window and forget" with scenarios {
-  with_window(4, () => expect_one_order(model.Server { window: 4 }, any_step_with_window))
+  with_server(
+    "--window 4",
+    () => expect_one_order(model.Server { window: 4 }, any_step_with_window),
+  )
 }
 
 test "they do with smoothing too" with scenarios {
-  with_options(["--window", "4", "--smooth"], () => {
+  with_server("--window 4 --smooth", () => {
     expect_one_order(model.Server { window: 4, is_smooth: true }, any_step_with_window)
   })
 }

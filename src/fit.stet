@@ -8,6 +8,7 @@ part fit_balance, fit_drop, fit_proofs
 
 import tasks
 import ./blocks { Block, tallies }
+import ./counts { are_counts_of, are_points, differ_by, positives_at, total_weight, weight_at }
 import ./isotonic { fit_of, sum_over }
 import ./least_squares { Answers, answer_for, mean_at, squared_error }
 import ./pair_queue { PairQueue }
@@ -24,7 +25,6 @@ pub type Fit {
   root: Node = Node { content: :leaf([]), is_stale: false },
 }
   claim not @root.is_stale
-  claim @accepted - @forgotten == total_weight(points_of(@root.content))
   claim 0 <= @forgotten <= @accepted and @accepted == @history.size
   claim are_counts_of(points_of(@root.content), @history[@forgotten..])
   claim is_within(@window, @accepted, @accepted - @forgotten)
@@ -53,70 +53,12 @@ spec fn points_of(content: Content) -> [Block] {
   }
 }
 
-spec fn are_points(all: [Block]) -> Bool {
-  (every point in all { point.low == point.high })
-    and (every i in 0..all.size {
-      every j in i + 1..all.size { all[i].low < all[j].low }
-    })
-}
-
 spec fn is_sorted(content: Content) -> Bool {
   are_points(points_of(content))
     and if content is :branch(pivot, below, above) {
       (every point in points_of(below.content) { point.low < pivot })
         and (every point in points_of(above.content) { point.low >= pivot })
     }
-}
-
-spec fn total_weight(points: [Block]) -> Int { points.sum(point => point.weight) }
-
-spec fn weight_at(points: [Block], score: Int) -> Int {
-  points.sum(point => if point.low == score { point.weight } else { 0 })
-}
-
-spec fn positives_at(points: [Block], score: Int) -> Int {
-  points.sum(point => if point.low == score { point.positives } else { 0 })
-}
-
-// Each pair is counted once, at its own score and with its own outcome.
-spec fn are_counts_of(points: [Block], all: [Pair]) -> Bool {
-  (every score: Score {
-    weight_at(points, score) == all.count(pair => pair.score == score)
-  })
-    and every score: Score {
-      positives_at(points, score)
-        == all.sum(pair => if pair.score == score { pair.outcome } else { 0 })
-    }
-}
-
-// `after` is `before` with `pair` counted at its score, and nothing else changed.
-spec fn has_one_more(after: [Block], before: [Block], pair: Pair) -> Bool {
-  total_weight(after) == total_weight(before) + 1
-    and (every point in after { point.low == pair.score or before.has(point) })
-    and (every score: Score {
-      weight_at(after, score)
-        == weight_at(before, score) + (if score == pair.score { 1 } else { 0 })
-    })
-    and (every score: Score {
-      positives_at(after, score)
-        == positives_at(before, score) + (if score == pair.score { pair.outcome } else { 0 })
-    })
-}
-
-// `after` is `before` with `pair` no longer counted at its score, and nothing else changed.
-spec fn has_one_less(after: [Block], before: [Block], pair: Pair) -> Bool {
-  total_weight(after) == total_weight(before) - 1
-    and (every point in after {
-      any other in before { other.low == point.low }
-    })
-    and (every score: Score {
-      weight_at(after, score)
-        == weight_at(before, score) - (if score == pair.score { 1 } else { 0 })
-    })
-    and (every score: Score {
-      positives_at(after, score)
-        == positives_at(before, score) - (if score == pair.score { pair.outcome } else { 0 })
-    })
 }
 
 pub fn Fit.new(window: WindowSize? = none) -> Fit {
@@ -188,7 +130,6 @@ fn remove_oldest(edit root: Node, edit queue: PairQueue, count: Int) {
   proved require are_counts_of(points_of(root.content), queue.items())
   claim queue.items() == (old queue).items()[count..]
   claim are_counts_of(points_of(root.content), queue.items())
-  claim total_weight(points_of(root.content)) == total_weight(points_of(old root.content)) - count
 
   for _ in 0..count { root.remove(queue.pop()) }
 }
@@ -206,7 +147,11 @@ pub fn Fit.snapshot(self) -> Snapshot {
 }
 
 fn Node.add(edit self, pair: Pair) {
-  claim has_one_more(points_of(@content), points_of(old @content), pair)
+  claim differ_by(points_of(@content), points_of(old @content), [pair])
+  claim every point in points_of(@content) {
+    point.low == pair.score or points_of(old @content).has(point)
+  }
+
   claim 0 <= @height - old @height <= 1
   claim points_of(@content).size >= points_of(old @content).size
 
@@ -224,7 +169,8 @@ fn Node.add(edit self, pair: Pair) {
 
 fn add_to_points(edit points: List<Block>, pair: Pair) {
   proved require are_points(points)
-  claim are_points(points) and has_one_more(points, old points, pair)
+  claim are_points(points) and differ_by(points, old points, [pair])
+  claim every point in points { point.low == pair.score or (old points).has(point) }
 
   at = points.partition_point(point => point.low < pair.score)
   if at < points.size and points[at].low == pair.score {
@@ -234,10 +180,17 @@ fn add_to_points(edit points: List<Block>, pair: Pair) {
   }
 }
 
+spec fn has_no_new_score(after: [Block], before: [Block]) -> Bool {
+  every point in after {
+    any other in before { other.low == point.low }
+  }
+}
+
 // Gives back the memory that the pair took, so that a range that the scores have left costs
 // nothing.
 fn Node.remove(edit self, pair: Pair) {
-  claim has_one_less(points_of(@content), points_of(old @content), pair)
+  claim differ_by(points_of(old @content), points_of(@content), [pair])
+  claim has_no_new_score(points_of(@content), points_of(old @content))
   claim 0 <= old @height - @height <= 1
   claim points_of(@content).size >= points_of(old @content).size - 1
 
@@ -256,7 +209,8 @@ fn Node.remove(edit self, pair: Pair) {
 
 fn remove_from_points(edit points: List<Block>, pair: Pair) {
   proved require are_points(points)
-  claim are_points(points) and has_one_less(points, old points, pair)
+  claim are_points(points) and differ_by(old points, points, [pair])
+  claim has_no_new_score(points, old points)
 
   at = points.partition_point(point => point.low < pair.score)
   if points[at] == blocks.of_pair(pair) {

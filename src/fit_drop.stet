@@ -8,39 +8,7 @@ const max_pooling_height = 6  // so that at most 64 leaves are pooled in a turn
 const max_range_height = 8    // so that a range's leaves, at most 256, fit in a processor's cache
 const min_range_pairs = 1000  // so that a small drop doesn't pay for all of a large tree's ranges
 
-spec fn count_at(all: [Pair], score: Int) -> Int { all.count(pair => pair.score == score) }
-
-spec fn outcomes_at(all: [Pair], score: Int) -> Int {
-  all.sum(pair => if pair.score == score { pair.outcome } else { 0 })
-}
-
-// As `are_counts_of`, for the pairs that are `waiting` to be removed together with the `others`.
-spec fn are_counts_with(points: [Block], waiting: [PairQueue], others: [Pair]) -> Bool {
-  (every score: Score {
-    weight_at(points, score)
-      == waiting.sum(range => count_at(range.items(), score)) + count_at(others, score)
-  })
-    and every score: Score {
-      positives_at(points, score)
-        == waiting.sum(range => outcomes_at(range.items(), score)) + outcomes_at(others, score)
-    }
-}
-
-// `after` is `before` with the pairs in `gone` no longer counted.
-spec fn is_without(after: [Block], before: [Block], gone: [Pair]) -> Bool {
-  total_weight(after) == total_weight(before) - gone.size
-    and (every score: Score {
-      weight_at(after, score) == weight_at(before, score) - count_at(gone, score)
-    })
-    and every score: Score {
-      positives_at(after, score) == positives_at(before, score) - outcomes_at(gone, score)
-    }
-}
-
-// What the tree will weigh once the `waiting` pairs are out.
-spec fn weight_besides(root: Node, waiting: [PairQueue]) -> Int {
-  total_weight(points_of(root.content)) - waiting.sum(range => range.items().size)
-}
+spec fn pairs_in(queues: [PairQueue]) -> [Pair] { queues.flat_map(queue => queue.items()) }
 
 // Takes the `count` oldest pairs out of the tree and the queue, unless the task is canceled.
 fn remove_by_range(edit root: Node, edit queue: PairQueue, count: Int) -> Bool {
@@ -50,7 +18,6 @@ fn remove_by_range(edit root: Node, edit queue: PairQueue, count: Int) -> Bool {
   claim if result {
     queue.items() == (old queue).items()[count..]
       and are_counts_of(points_of(root.content), queue.items())
-      and total_weight(points_of(root.content)) == total_weight(points_of(old root.content)) - count
   }
 
   // The pairs move from queue to queue, so this takes little memory. The highest range goes first,
@@ -59,37 +26,54 @@ fn remove_by_range(edit root: Node, edit queue: PairQueue, count: Int) -> Bool {
   var waiting = List.filled(pivots.size, PairQueue())
   for done in 0..count {
     invariant queue.items() == (old queue).items()[done..]
-    invariant are_counts_with(points_of(root.content), waiting, queue.items())
-    invariant weight_besides(root, waiting) == total_weight(points_of(old root.content)) - done
+    invariant are_counts_of(points_of(root.content), pairs_in(waiting) + queue.items())
 
     pair = queue.pop()
     range = pivots.partition_point(pivot => pivot <= pair.score)
-    if range < waiting.size { waiting[range].push(pair) } else { root.remove(pair) }
+    if range < waiting.size {
+      spec before = pairs_in(waiting) + [pair] + queue.items()
+      set_aside(edit waiting, range, pair)
+      proof counts_ignore_order(points_of(root.content), before, pairs_in(waiting) + queue.items())
+    } else {
+      root.remove(pair)
+      prove are_counts_of(points_of(root.content), pairs_in(waiting) + queue.items())
+    }
+
     if done % pairs_per_turn == 0 and not let_others_run() { return false }
   }
 
   while waiting.pop() is some(range) {
-    invariant are_counts_with(points_of(root.content), waiting, queue.items())
-    invariant weight_besides(root, waiting) == total_weight(points_of(old root.content)) - count
+    invariant are_counts_of(points_of(root.content), pairs_in(waiting) + queue.items())
 
+    prove are_counts_of(points_of(root.content), pairs_in(waiting) + range.items() + queue.items())
     if not remove_all(edit root, range) { return false }
   }
 
   true
 }
 
+fn set_aside(edit waiting: List<PairQueue>, at: Int, pair: Pair) {
+  proved require 0 <= at < waiting.size
+  claim is_permutation(pairs_in(waiting), pairs_in(old waiting) + [pair])
+
+  spec (lower, higher) = (pairs_in(waiting[..at]), pairs_in(waiting[at + 1..]))
+  prove pairs_in(waiting) == lower + waiting[at].items() + higher
+  waiting[at].push(pair)
+  prove pairs_in(waiting) == lower + waiting[at].items() + higher
+}
+
 fn remove_all(edit root: Node, take range: PairQueue) -> Bool {
   claim result == not (let_others_run returned false)
   claim if result {
-    is_without(points_of(root.content), points_of(old root.content), (old range).items())
+    differ_by(points_of(old root.content), points_of(root.content), (old range).items())
   }
 
   var done = 0
   while not range.is_empty() {
     invariant 0 <= done <= (old range).items().size and range.items() == (old range).items()[done..]
-    invariant is_without(
-      points_of(root.content),
+    invariant differ_by(
       points_of(old root.content),
+      points_of(root.content),
       (old range).items()[..done],
     )
 

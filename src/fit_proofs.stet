@@ -116,8 +116,8 @@ proof fn sum_by_points(points: [Block], all: [Pair], f: fn(Int, Int) -> Int) {
 }
 
 proof fn sum_at_one_score(all: [Pair], score: Int, f: fn(Int, Int) -> Int) {
-  spec weight = all.count(pair => pair.score == score)
-  spec positives = all.sum(pair => if pair.score == score { pair.outcome } else { 0 })
+  spec weight = counts.count_at(all, score)
+  spec positives = counts.outcomes_at(all, score)
   claim all.sum(pair => f(pair.score, pair.outcome))
     == all.filter(pair => pair.score != score).sum(pair => f(pair.score, pair.outcome))
       + positives * f(score, 1)
@@ -159,4 +159,9 @@ proof fn last_point_stands_alone(points: [Block]) {
 
 proof fn weights_agree(all: [Block]) {
   claim isotonic.total_weight(tallies(all)) == total_weight(all)
+}
+
+proof fn counts_ignore_order(points: [Block], a: [Pair], b: [Pair]) {
+  require is_permutation(a, b), are_counts_of(points, a)
+  claim are_counts_of(points, b)
 }

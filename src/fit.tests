@@ -38,28 +38,6 @@ test "answers are the model's, at, between and beyond the blocks" (
   }
 }
 
-fn Node.depth(self) -> Int {
-  match @content {
-    :leaf(_) => 0
-    :branch(_, below, above) => 1 + max(below.depth(), above.depth())
-  }
-}
-
-// Checks that the tree is balanced, and that no leaf is left over from points that have gone.
-fn Node.expect_balance(self) {
-  expect @height == @depth()
-  match @content {
-    :leaf(points) => { expect points.size < 64 }
-    :branch(_, below, above) => {
-      expect (below.height - above.height).abs() <= 1
-      for side in [below, above] {
-        if side.content is :leaf(points) { expect points.size >= 24 }
-        side.expect_balance()
-      }
-    }
-  }
-}
-
 type Order = rising | falling | shuffled
 
 // Generated lists are too short to fill a leaf, so these streams are made from a seed.
@@ -84,8 +62,8 @@ test "the fit is the model's over many leaves, and the tree stays shallow" {
 
   fit.add(stream[fit.accepted..])
   expect fit.snapshot() == Snapshot(800, model.fit_of(stream))
-  expect fit.root.depth() >= 3
-  fit.root.expect_balance()
+  expect tree.depth(fit.root) >= 3
+  tree.expect_balance(fit.root)
 }
 
 test "the tree stays balanced as a window's scores drift, jump and repeat" (seed: u64) {
@@ -99,7 +77,7 @@ test "the tree stays balanced as a window's scores drift, jump and repeat" (seed
 
     stream.extend(upload)
     fit.add(upload)
-    fit.root.expect_balance()
+    tree.expect_balance(fit.root)
   }
 
   expect fit.snapshot().blocks == model.fit_of(stream.last_items(2000))
@@ -137,14 +115,14 @@ test "a window's fit is the model's over many leaves, and the tree follows the s
     if rng.below(30) == 0 {
       fit.add(stream[fit.accepted..])
       expect fit.snapshot().blocks == model.fit_of(stream.last_items(200))
-      fit.root.expect_balance()
+      tree.expect_balance(fit.root)
     }
   }
 
   while fit.forgotten < fit.accepted {
     expect fit.forget(min(1 + rng.below(20), fit.accepted - fit.forgotten))
     expect fit.snapshot().blocks == model.fit_of(stream[fit.forgotten..fit.accepted])
-    fit.root.expect_balance()
+    tree.expect_balance(fit.root)
   }
 }
 
@@ -166,7 +144,7 @@ test "a drop in several ranges leaves the model's fit, and later pairs push out 
 
   expect fit.forget(count)
   expect fit.snapshot() == Snapshot(50_000, model.fit_of(stream[count..]), count, 50_000)
-  fit.root.expect_balance()
+  tree.expect_balance(fit.root)
 
   fit.add(stream[..count] + stream[..10])
   expect fit.snapshot().blocks

@@ -4,20 +4,16 @@
 part of fit
 
 const pairs_per_turn = 100
-const max_pooling_height = 6  // so that at most 64 leaves are pooled in a turn
-const max_range_height = 8    // so that a range's leaves, at most 256, fit in a processor's cache
-const min_range_pairs = 1000  // so that a small drop doesn't pay for all of a large tree's ranges
 
 spec fn pairs_in(queues: [PairQueue]) -> [Pair] { queues.flat_map(queue => queue.items()) }
 
 // Takes the `count` oldest pairs out of the tree and the queue, unless the task is canceled.
 fn remove_by_range(edit root: Node, edit queue: PairQueue, count: Int) -> Bool {
   proved require 0 <= count <= queue.items().size
-  proved require are_counts_of(points_of(root.content), queue.items())
+  proved require are_counts_of(root.points(), queue.items())
   claim result == not (let_others_run returned false)
   claim if result {
-    queue.items() == (old queue).items()[count..]
-      and are_counts_of(points_of(root.content), queue.items())
+    queue.items() == (old queue).items()[count..] and are_counts_of(root.points(), queue.items())
   }
 
   // The pairs move from queue to queue, so this takes little memory. The highest range goes first,
@@ -26,26 +22,26 @@ fn remove_by_range(edit root: Node, edit queue: PairQueue, count: Int) -> Bool {
   var waiting = List.filled(pivots.size, PairQueue())
   for done in 0..count {
     invariant queue.items() == (old queue).items()[done..]
-    invariant are_counts_of(points_of(root.content), pairs_in(waiting) + queue.items())
+    invariant are_counts_of(root.points(), pairs_in(waiting) + queue.items())
 
     pair = queue.pop()
     range = pivots.partition_point(pivot => pivot <= pair.score)
     if range < waiting.size {
       spec before = pairs_in(waiting) + [pair] + queue.items()
       set_aside(edit waiting, range, pair)
-      proof counts_ignore_order(points_of(root.content), before, pairs_in(waiting) + queue.items())
+      proof counts_ignore_order(root.points(), before, pairs_in(waiting) + queue.items())
     } else {
       root.remove(pair)
-      prove are_counts_of(points_of(root.content), pairs_in(waiting) + queue.items())
+      prove are_counts_of(root.points(), pairs_in(waiting) + queue.items())
     }
 
     if done % pairs_per_turn == 0 and not let_others_run() { return false }
   }
 
   while waiting.pop() is some(range) {
-    invariant are_counts_of(points_of(root.content), pairs_in(waiting) + queue.items())
+    invariant are_counts_of(root.points(), pairs_in(waiting) + queue.items())
 
-    prove are_counts_of(points_of(root.content), pairs_in(waiting) + range.items() + queue.items())
+    prove are_counts_of(root.points(), pairs_in(waiting) + range.items() + queue.items())
     if not remove_all(edit root, range) { return false }
   }
 
@@ -65,17 +61,13 @@ fn set_aside(edit waiting: List<PairQueue>, at: Int, pair: Pair) {
 fn remove_all(edit root: Node, take range: PairQueue) -> Bool {
   claim result == not (let_others_run returned false)
   claim if result {
-    differ_by(points_of(old root.content), points_of(root.content), (old range).items())
+    differ_by((old root).points(), root.points(), (old range).items())
   }
 
   var done = 0
   while not range.is_empty() {
     invariant 0 <= done <= (old range).items().size and range.items() == (old range).items()[done..]
-    invariant differ_by(
-      points_of(old root.content),
-      points_of(root.content),
-      (old range).items()[..done],
-    )
+    invariant differ_by((old root).points(), root.points(), (old range).items()[..done])
 
     root.remove(range.pop())
     done += 1
@@ -85,17 +77,10 @@ fn remove_all(edit root: Node, take range: PairQueue) -> Bool {
   true
 }
 
-// Returns the rising scores that divide this node into ranges, for a drop of `count` of its pairs.
-fn Node.range_pivots(self, count: Int) -> List<Score> {
-  :branch(pivot, below, above) = @content else return []
-  if @height <= max_range_height or count / 2 < min_range_pairs { return [] }
-  below.range_pivots(count / 2) + [pivot] + above.range_pivots(count / 2)
-}
-
 // Does what `refresh` does, unless the task is canceled.
 fn refresh_in_parts(edit root: Node) -> Bool {
   claim result == not (let_others_run returned false)
-  claim points_of(root.content) == points_of(old root.content)
+  claim root.points() == (old root).points()
   claim if result { not root.is_stale }
 
   while root.is_stale {
@@ -104,17 +89,6 @@ fn refresh_in_parts(edit root: Node) -> Bool {
   }
 
   true
-}
-
-fn Node.refresh_part(edit self) {
-  claim points_of(@content) == points_of(old @content) and @height == old @height
-
-  if @height > max_pooling_height and edit @content is :branch(_, below, above) {
-    if below.is_stale { return below.refresh_part() }
-    if above.is_stale { return above.refresh_part() }
-  }
-
-  @refresh()
 }
 
 // Returns false if the task has been canceled. A claim can't name `tasks.yield_now` itself.

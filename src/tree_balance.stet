@@ -1,7 +1,7 @@
 // Keeps the fit's tree balanced, as an AVL tree whose leaves are never nearly empty. Every level
 // holds its own copy of the blocks, so spare levels and leaves would cost memory as well as time.
 // Only the order of the scores shapes the tree, and the gaps between them play no part.
-part of fit
+part of tree
 
 // A leaf's list has room for 32 points or for 64, and is split as soon as it has 64. Lists of every
 // size in between would leave gaps in the heap that new pairs can't use.

@@ -96,15 +96,6 @@ pub spec fn forgotten_within(window: WindowSize?, accepted: Int, forgotten: Int)
   if window is some(size) { max(forgotten, accepted - size) } else { forgotten }
 }
 
-fn remove_oldest(edit root: Node, edit queue: PairQueue, count: Int) {
-  proved require 0 <= count <= queue.items().size
-  proved require are_counts_of(root.points(), queue.items())
-  claim queue.items() == (old queue).items()[count..]
-  claim are_counts_of(root.points(), queue.items())
-
-  for _ in 0..count { root.remove(queue.pop()) }
-}
-
 pub fn Fit.snapshot(self) -> Snapshot {
   claim result.accepted == @accepted and result.held == @held().size and result.window == @window
   claim tallies(result.blocks) == fit_of(tallies(@points())) and result.credited is none

@@ -1,13 +1,24 @@
-// Drops many pairs at once. Nobody sees a drop until it's done, so the tree is only pooled at the
-// end. The pairs are also taken out a range of scores at a time, since in their order of arrival
-// each would wait for a different part of a large tree to be read from memory.
+// Takes forgotten pairs out of the tree and the queue. Nobody sees that until it's done, so the
+// tree is only pooled at the end.
 part of fit
 
 const pairs_per_turn = 100
 
-spec fn pairs_in(queues: [PairQueue]) -> [Pair] { queues.flat_map(queue => queue.items()) }
+// Takes out the `count` oldest pairs, in their order of arrival. This is for the few that one turn
+// of an upload pushes out. An upload has to finish even after a cancel, which `remove_by_range`
+// doesn't.
+fn remove_oldest(edit root: Node, edit queue: PairQueue, count: Int) {
+  proved require 0 <= count <= queue.items().size
+  proved require are_counts_of(root.points(), queue.items())
+  claim queue.items() == (old queue).items()[count..]
+  claim are_counts_of(root.points(), queue.items())
 
-// Takes the `count` oldest pairs out of the tree and the queue, unless the task is canceled.
+  for _ in 0..count { root.remove(queue.pop()) }
+}
+
+// Does the same for a drop, which may have millions of pairs, so it takes turns and stops if the
+// task is canceled. It takes the pairs out a range of scores at a time, since in their order of
+// arrival each would wait for a different part of a large tree to be read from memory.
 fn remove_by_range(edit root: Node, edit queue: PairQueue, count: Int) -> Bool {
   proved require 0 <= count <= queue.items().size
   proved require are_counts_of(root.points(), queue.items())
@@ -25,29 +36,35 @@ fn remove_by_range(edit root: Node, edit queue: PairQueue, count: Int) -> Bool {
     invariant are_counts_of(root.points(), pairs_in(waiting) + queue.items())
 
     pair = queue.pop()
-    range = pivots.partition_point(pivot => pivot <= pair.score)
-    if range < waiting.size {
+    range_index = pivots.partition_point(pivot => pivot <= pair.score)
+    if range_index < waiting.size {
       spec before = pairs_in(waiting) + [pair] + queue.items()
-      set_aside(edit waiting, range, pair)
+      set_aside(edit waiting, range_index, pair)
       proof counts_ignore_order(root.points(), before, pairs_in(waiting) + queue.items())
     } else {
+      spec before = root.points()
       root.remove(pair)
-      prove are_counts_of(root.points(), pairs_in(waiting) + queue.items())
+      proof rest_are_counted(before, root.points(), pairs_in(waiting), [pair], queue.items())
     }
 
     if done % pairs_per_turn == 0 and not let_others_run() { return false }
   }
 
-  while waiting.pop() is some(range) {
+  while waiting.pop() is some(range_pairs) {
     invariant are_counts_of(root.points(), pairs_in(waiting) + queue.items())
 
-    prove are_counts_of(root.points(), pairs_in(waiting) + range.items() + queue.items())
-    if not remove_all(edit root, range) { return false }
+    spec before = root.points()
+    spec gone = range_pairs.items()
+    if not remove_range(edit root, range_pairs) { return false }
+    proof rest_are_counted(before, root.points(), pairs_in(waiting), gone, queue.items())
   }
 
   true
 }
 
+spec fn pairs_in(queues: [PairQueue]) -> [Pair] { queues.flat_map(queue => queue.items()) }
+
+// This is just a push, which the proof needs to take apart from its caller's loop.
 fn set_aside(edit waiting: List<PairQueue>, at: Int, pair: Pair) {
   proved require 0 <= at < waiting.size
   claim is_permutation(pairs_in(waiting), pairs_in(old waiting) + [pair])
@@ -58,18 +75,20 @@ fn set_aside(edit waiting: List<PairQueue>, at: Int, pair: Pair) {
   prove pairs_in(waiting) == lower + waiting[at].items() + higher
 }
 
-fn remove_all(edit root: Node, take range: PairQueue) -> Bool {
+// Takes one range's pairs out of the tree, unless the task is canceled.
+fn remove_range(edit root: Node, take range_pairs: PairQueue) -> Bool {
   claim result == not (let_others_run returned false)
   claim if result {
-    differ_by((old root).points(), root.points(), (old range).items())
+    differ_by((old root).points(), root.points(), (old range_pairs).items())
   }
 
   var done = 0
-  while not range.is_empty() {
-    invariant 0 <= done <= (old range).items().size and range.items() == (old range).items()[done..]
-    invariant differ_by((old root).points(), root.points(), (old range).items()[..done])
+  while not range_pairs.is_empty() {
+    invariant 0 <= done <= (old range_pairs).items().size
+      and range_pairs.items() == (old range_pairs).items()[done..]
+    invariant differ_by((old root).points(), root.points(), (old range_pairs).items()[..done])
 
-    root.remove(range.pop())
+    root.remove(range_pairs.pop())
     done += 1
     if done % pairs_per_turn == 0 and not let_others_run() { return false }
   }

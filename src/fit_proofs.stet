@@ -165,3 +165,8 @@ proof fn counts_ignore_order(points: [Block], a: [Pair], b: [Pair]) {
   require is_permutation(a, b), are_counts_of(points, a)
   claim are_counts_of(points, b)
 }
+
+proof fn rest_are_counted(before: [Block], after: [Block], a: [Pair], gone: [Pair], b: [Pair]) {
+  require are_counts_of(before, a + gone + b), differ_by(before, after, gone)
+  claim are_counts_of(after, a + b)
+}

@@ -121,9 +121,7 @@ fn remove_from_points(edit points: List<Block>, pair: Pair) {
   at = points.partition_point(point => point.low < pair.score)
   if points[at] == blocks.of_pair(pair) {
     points.remove(at)
-
-    // Lists of every size in between would leave gaps in the heap that new pairs can't use.
-    if points.size is 0 | 4 | 8 | 16 | 32 { points.shrink_to_fit() }
+    if points.size == leaf_room(points.size) { points.shrink_to_fit() }
   } else {
     points[at] = points[at].without(pair)
   }

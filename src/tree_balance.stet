@@ -3,12 +3,22 @@
 // Only the order of the scores shapes the tree, and the gaps between them play no part.
 part of tree
 
-// A leaf's list has room for 32 points or for 64, and is split as soon as it has 64. Lists of every
-// size in between would leave gaps in the heap that new pairs can't use.
+// A leaf is split as soon as it fills the largest `leaf_room`.
 const max_leaf_size = 63
 
 // With a smaller one, joining three leaves could lower a node by two levels at once.
 const min_leaf_size = 24
+
+// The room that a leaf's list should have for `size` points, which is what it would grow to by
+// doubling. Lists of every size in between would leave gaps in the heap that new pairs can't use.
+table leaf_room(size: Size) -> Size {
+  0       => 0
+  1..=4   => 4
+  5..=8   => 8
+  9..=16  => 16
+  17..=32 => 32
+  else    => 64
+}
 
 // No memory could hold a balanced tree that's any higher.
 type Height = Int where 0 <= it <= 100
@@ -95,7 +105,7 @@ fn spread(points: [Block]) -> Content {
   }
 
   var leaf = List<Block>()
-  leaf.reserve_exact(points.size.round_up(32))
+  leaf.reserve_exact(leaf_room(points.size))
   leaf.extend(points)
   :leaf(leaf)
 }

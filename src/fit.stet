@@ -8,9 +8,9 @@ import ./isotonic { fit_of, sum_over }
 import ./least_squares { Answers, answer_for, mean_at, squared_error }
 import ./pair_queue { PairQueue }
 import ./pairs { Pair, Score }
-import ./snapshot { Snapshot, is_within }
+import ./snapshot { Snapshot }
 import ./tree { Node }
-import ./window { WindowSize }
+import ./window { WindowSize, window_allows }
 
 pub type Fit {
   pub readonly accepted: Int = 0,
@@ -23,7 +23,7 @@ pub type Fit {
   claim not @root.is_stale
   claim 0 <= @forgotten <= @accepted and @accepted == @history.size
   claim are_counts_of(@root.points(), @history[@forgotten..])
-  claim is_within(@window, @accepted, @accepted - @forgotten)
+  claim window_allows(@window, @accepted, @accepted - @forgotten)
   claim @window is none or @queue.items() == @history[@forgotten..]
 
 // The held pairs are always the latest ones.
@@ -105,5 +105,5 @@ pub fn Fit.snapshot(self) -> Snapshot {
   // Without these steps, the search for the total gets lost among the claims about the history.
   proof weights_agree(@points())
   proof weights_agree(@root.pooled)
-  Snapshot(@accepted, @root.pooled, @forgotten, @window)
+  Snapshot(@accepted, @accepted - @forgotten, @root.pooled, @window)
 }

@@ -11,11 +11,11 @@ fn expect_to_follow_model(stream: [Pair]) {
   var fit = Fit()
   for at, pair in stream {
     fit.add([pair])
-    expect fit.snapshot() == Snapshot(at + 1, model.fit_of(stream[..at + 1]))
+    expect fit.snapshot() == Snapshot(at + 1, at + 1, model.fit_of(stream[..at + 1]))
   }
 }
 
-expect Fit().snapshot() == Snapshot(0, [])
+expect Fit().snapshot() == Snapshot(0, 0, [])
 
 test "the fit is the model's after each pair" (stream: List<Pair>) {
   expect_to_follow_model(stream)
@@ -61,7 +61,7 @@ test "the fit is the model's over many leaves, and the tree stays shallow" {
   }
 
   fit.add(stream[fit.accepted..])
-  expect fit.snapshot() == Snapshot(800, model.fit_of(stream))
+  expect fit.snapshot() == Snapshot(800, 800, model.fit_of(stream))
   expect tree.depth(fit.root) >= 3
   tree.expect_balance(fit.root)
 }
@@ -95,8 +95,7 @@ test "a window's fit is the model's of the latest pairs" (
     fit.add(stream[fit.accepted..])
 
     held = stream.last_items(size)
-    expect fit.snapshot()
-      == Snapshot(stream.size, model.fit_of(held), stream.size - held.size, size)
+    expect fit.snapshot() == Snapshot(stream.size, held.size, model.fit_of(held), size)
   }
 }
 
@@ -143,12 +142,12 @@ test "a drop in several ranges leaves the model's fit, and later pairs push out 
   expect fit.root.range_pivots(count).size >= 3
 
   expect fit.forget(count)
-  expect fit.snapshot() == Snapshot(50_000, model.fit_of(stream[count..]), count, 50_000)
+  held = stream[count..]
+  expect fit.snapshot() == Snapshot(50_000, held.size, model.fit_of(held), 50_000)
   tree.expect_balance(fit.root)
 
   fit.add(stream[..count] + stream[..10])
-  expect fit.snapshot().blocks
-    == model.fit_of((stream[count..] + stream[..count])[10..] + stream[..10])
+  expect fit.snapshot().blocks == model.fit_of((held + stream[..count])[10..] + stream[..10])
 }
 
 fn steps_so_far() -> Int { runtime.read(:test_steps) else panic("this is a test") }
@@ -169,7 +168,7 @@ test "a drop's turns are short, and it stops at whichever one it's canceled" {
     lent => { expect not lent.forget(10_000) },
   )
 
-  expect fit.snapshot() == Snapshot(50_000, [], 50_000, 50_000)
+  expect fit.snapshot() == Snapshot(50_000, 0, [], 50_000)
 }
 
 // An upload is let in until 70% of the memory is in use, so it has to fit in what's left. It may

@@ -28,7 +28,7 @@ pub shared port Published = Board { latest, publish }
 pub data Board { snapshot: Frozen<Snapshot>, is_smooth: Bool = false }
 
 pub fn Board.new(window: WindowSize? = none, is_smooth: Bool = false) -> Board {
-  Board { snapshot: Frozen.of(Snapshot(0, [], window: window)), is_smooth }
+  Board { snapshot: Frozen.of(Snapshot(0, 0, [], window)), is_smooth }
 }
 
 pub fn Board.latest(self) -> Frozen<Snapshot> { @snapshot }

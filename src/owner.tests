@@ -70,8 +70,8 @@ fn fits(edit server: model.Server, call: Call<Step, Seen>) -> Bool {
   match call.request {
     :change(change) => call.result == :receipt(server.apply(change))
     :look => {
-      (accepted, held) = (server.accepted, server.held_pairs())
-      expected = Snapshot(accepted, model.fit_of(held), accepted - held.size, server.window)
+      held = server.held_pairs()
+      expected = Snapshot(server.accepted, held.size, model.fit_of(held), server.window)
       call.result == :snapshot(expected)
     }
   }
@@ -198,7 +198,7 @@ test "an owner that's canceled while it drops pairs ends, and publishes nothing 
     ),
   )
 
-  expect Published.latest().value == Snapshot(2000, model.fit_of(numbered_pairs(2000)), 0, 2000)
+  expect Published.latest().value == Snapshot(2000, 2000, model.fit_of(numbered_pairs(2000)), 2000)
 }
 
 // The fractions above 0 and up to 1 that have at most this denominator, as rising (positives,

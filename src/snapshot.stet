@@ -5,7 +5,7 @@ import ./blocks { Block, Probability, billionths, tallies }
 import ./isotonic { fit_of }
 import ./pairs { Score }
 import ./smoothing { with_credits }
-import ./window { WindowReport, WindowSize }
+import ./window { WindowReport, WindowSize, window_allows }
 
 // The fit of the last `held` of the first `accepted` pairs.
 pub type Snapshot {
@@ -15,19 +15,9 @@ pub type Snapshot {
   pub readonly blocks: List<Block>,
   pub readonly credited: List<Block>? = none,  // what a smoothed snapshot answers from instead
 }
-  claim is_whole(@held, @blocks)
-  claim is_within(@window, @accepted, @held)
+  claim @blocks.sum(block => block.weight) == @held and are_rising(@blocks)
+  claim window_allows(@window, @accepted, @held)
   claim if @credited is some(credited) { tallies(credited) == fit_of(with_credits(@blocks)) }
-
-// A window limits the pairs that are held, and without one they all are.
-pub spec fn is_within(window: WindowSize?, accepted: Int, held: Int) -> Bool {
-  if window is some(size) { held <= size and held <= accepted } else { held == accepted }
-}
-
-// The blocks rise, and no pair is missing.
-pub spec fn is_whole(held: Int, all: [Block]) -> Bool {
-  all.sum(block => block.weight) == held and are_rising(all)
-}
 
 // The blocks are in order of score and don't overlap, and their means rise.
 spec fn are_rising(all: [Block]) -> Bool {
@@ -39,14 +29,14 @@ spec fn are_rising(all: [Block]) -> Bool {
 
 pub fn Snapshot.new(
   accepted: Int,
+  held: Int,
   take all: List<Block>,
-  forgotten: Int = 0,
   window: WindowSize? = none,
 ) -> Snapshot {
-  proved require is_whole(accepted - forgotten, all)
-  proved require is_within(window, accepted, accepted - forgotten)
+  proved require all.sum(block => block.weight) == held and are_rising(all)
+  proved require window_allows(window, accepted, held)
 
-  Snapshot { accepted, held: accepted - forgotten, window, blocks: all }
+  Snapshot { accepted, held, window, blocks: all }
 }
 
 // Returns the same fit, with smoothed answers.

@@ -7,7 +7,8 @@ fn smoothed_answers(counts: [(Int, Int)]) -> List<Text> {
     Block { low: at, high: at, weight: counts[at].1, positives: counts[at].0 }
   })
 
-  snapshot = Snapshot(all.sum(block => block.weight), all).smoothed()
+  held = all.sum(block => block.weight)
+  snapshot = Snapshot(held, held, all).smoothed()
   all.filter_map(block => snapshot.calibrate(block.low)).map(probability => "{probability}")
 }
 
@@ -44,7 +45,7 @@ test "smoothed answers are the model's, at, between and beyond the blocks, and n
   }
 
   fit = model.fit_of(all)
-  snapshot = Snapshot(all.size, fit).smoothed()
+  snapshot = Snapshot(all.size, all.size, fit).smoothed()
   var answers = List<Probability>()
   for score in -1..2 * counts.size {
     answer = snapshot.calibrate(score)

@@ -6,7 +6,7 @@ import ./snapshot { Snapshot }
 // Work takes no time in a scene, so an owner that never starts stands for one that's busy with
 // other clients' uploads.
 fn serve_with_busy_owner() -> u8 {
-  snapshot = Snapshot(1, [Block { low: 0, high: 0, weight: 1, positives: 1 }], window: 5)
+  snapshot = Snapshot(1, 1, [Block { low: 0, high: 0, weight: 1, positives: 1 }], window: 5)
   with Changes = mailbox.new(), Published = Board { snapshot: Frozen.of(snapshot) } {
     _ = listener.serve(
       "127.0.0.1",

@@ -1,7 +1,7 @@
-// The isotonic fit of the pairs that are held, and the window that decides which those are.
+// The isotonic fit of the pairs that are held, and the window that decides which those are. Long
+// changes let other tasks run, so a fit needs one owner, who shows it to nobody partway.
 part fit_drop, fit_proofs
 
-import tasks
 import ./blocks { Block, tallies }
 import ./counts { are_counts_of, are_points, differ_by, positives_at, total_weight, weight_at }
 import ./isotonic { fit_of, sum_over }
@@ -10,6 +10,7 @@ import ./pair_queue { PairQueue }
 import ./pairs { Pair, Score }
 import ./snapshot { Snapshot }
 import ./tree { Node }
+import ./turns { let_others_run, pairs_per_turn }
 import ./window { WindowSize, window_allows }
 
 pub type Fit {
@@ -38,6 +39,7 @@ pub fn Fit.new(window: WindowSize? = none) -> Fit {
   Fit { window }
 }
 
+// Lets other tasks run meanwhile, but adds every pair even if this task is canceled.
 pub fn Fit.add(edit self, more: [Pair]) {
   claim @history == old @history + more and @window == old @window
 
@@ -47,6 +49,18 @@ pub fn Fit.add(edit self, more: [Pair]) {
   // Each held pair is counted once, at its own score and with its own outcome.
   claim @accepted == old @accepted + more.size
   claim are_counts_of(@points(), @held())
+
+  for some_pairs in more.chunks(pairs_per_turn) {
+    invariant @history + _rest.remaining().flat_map(chunk => chunk) == old @history + more
+
+    @add_in_one_turn(some_pairs)
+    _ = let_others_run()
+  }
+}
+
+fn Fit.add_in_one_turn(edit self, more: [Pair]) {
+  claim @history == old @history + more and @window == old @window
+  claim @forgotten == forgotten_within(@window, @accepted, old @forgotten)
 
   for at, pair in more {
     invariant are_counts_of(@root.points(), @history[@forgotten..] + more[..at])

@@ -2,8 +2,6 @@
 // tree is only pooled at the end.
 part of fit
 
-const pairs_per_turn = 100
-
 // Takes out the `count` oldest pairs, in their order of arrival. This is for the few that one turn
 // of an upload pushes out. An upload has to finish even after a cancel, which `remove_by_range`
 // doesn't.
@@ -109,6 +107,3 @@ fn refresh_in_parts(edit root: Node) -> Bool {
 
   true
 }
-
-// Returns false if the task has been canceled. A claim can't name `tasks.yield_now` itself.
-pub fn let_others_run() -> Bool { tasks.yield_now() }

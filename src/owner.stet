@@ -1,14 +1,12 @@
 // The one task that holds the fit. Connections send it their changes, and it applies them in order
 // of arrival. Questions don't wait for it: they read the last snapshot that it published.
-import tasks
 import server/config
 import server/mailbox
-import ./fit { Fit, forgotten_within, let_others_run }
+import ./fit { Fit, forgotten_within }
 import ./pairs { Pair }
 import ./snapshot { Snapshot }
+import ./turns { let_others_run }
 import ./window { WindowReport, WindowSize }
-
-const pairs_per_turn = 100  // about a millisecond of work on a large fit
 
 // `forget` has the number of the last pair to forget, counted from 1.
 pub type Change = upload(List<Pair>) | resize(WindowSize) | forget(u64)
@@ -76,14 +74,7 @@ fn accept(edit fit: Fit, upload: [Pair]) -> Receipt {
   claim fit.forgotten == forgotten_within(fit.window, fit.accepted, (old fit).forgotten)
 
   if not config.has_memory_for_growth() { return :full }
-  for some_pairs in upload.chunks(pairs_per_turn) {
-    invariant fit.history + _rest.remaining().flat_map(chunk => chunk) == (old fit).history + upload
-
-    fit.add(some_pairs)
-
-    // Questions get their turn here. An upload that has begun is finished even after a cancel.
-    _ = tasks.yield_now()
-  }
+  fit.add(upload)
 
   // This comes before the receipt goes out, so that a confirmed upload is in every later answer.
   Published.publish(Frozen.of(fit.snapshot()))
@@ -103,7 +94,7 @@ fn resize(edit fit: Fit, size: WindowSize) -> Receipt {
   }
 
   if fit.window is none { return :no_window }
-  trim(edit fit, fit.accepted - size, size)
+  drop_and_publish(edit fit, fit.accepted - size, size)
 }
 
 fn forget(edit fit: Fit, last: u64) -> Receipt {
@@ -120,7 +111,7 @@ fn forget(edit fit: Fit, last: u64) -> Receipt {
 
   size = fit.window else return :no_window
   if last > fit.accepted { return :too_far }
-  trim(edit fit, Int(last), size)
+  drop_and_publish(edit fit, Int(last), size)
 }
 
 // A report describes the finished `fit`, which has been published, and no other has. With any other
@@ -137,8 +128,9 @@ spec fn is_published_as(receipt: Receipt, fit: Fit) -> Bool {
   }
 }
 
-// Forgets the pairs numbered `last` or lower, and leaves the window with `size`.
-fn trim(edit fit: Fit, last: Int, size: WindowSize) -> Receipt {
+// How `resize` and `forget` both end. It forgets the pairs numbered `last` or lower, and leaves the
+// window with `size`.
+fn drop_and_publish(edit fit: Fit, last: Int, size: WindowSize) -> Receipt {
   proved require fit.window is not none and last <= fit.accepted
   proved require fit.accepted - max(fit.forgotten, last) <= size
   claim result is :window(_) | :stopped
@@ -148,10 +140,12 @@ fn trim(edit fit: Fit, last: Int, size: WindowSize) -> Receipt {
     fit.window == size and fit.forgotten == max((old fit).forgotten, last)
   }
 
-  // Questions get their turns in here. Unlike an upload, this could outlast a shutdown.
+  // Unlike an upload, this could outlast a shutdown, so it stops at a cancel.
   if not fit.forget(max(last - fit.forgotten, 0)) { return :stopped }
 
   fit.resize(size)
-  Published.publish(Frozen.of(fit.snapshot()))
-  :window(WindowReport { accepted: fit.accepted, held: fit.accepted - fit.forgotten, size })
+  snapshot = fit.snapshot()
+  report = snapshot.window_report() else panic("the fit has a window")
+  Published.publish(Frozen.of(snapshot))
+  :window(report)
 }

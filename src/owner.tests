@@ -2,8 +2,10 @@ import concurrency_check { Call, Timing }
 import random
 import runtime
 import sim
+import tasks
 import ./memory
 import ./model
+import ./turns { pairs_per_turn }
 
 with Changes = mailbox.new(), Published = Board()
 

@@ -7,7 +7,9 @@ import server/scenarios {
   checkpoint, close, run_command, send_sigterm, wait, write_bytes, write_bytes_until,
 }
 import ./model
+import ./owner { Change }
 import ./pairs { Pair }
+import ./protocol { Question }
 
 // Starts a fresh server, with these options after its address.
 pub fn with_server(options: Str = "", scenario: fn()) {
@@ -293,45 +295,53 @@ test "clients that upload at once each get a different count" with scenarios {
   })
 }
 
-// In these tests, a Pair's score is the whole number that's sent.
-type Step = add(List<Pair>) | query(List<Int>) | blocks | window | resize(WindowSize) | forget(u64)
+// In these tests, a score is the whole number that's sent.
+type Step = question(Question) | change(Change)
 
 fn any_step() -> Step {
   size = 1 + Sim.below(3)
   match Sim.below(4) {
-    0 => :blocks
-    1 => :query(List.filled_by(size, _ => Sim.below(8) - 1))
-    else => :add(List.filled_by(size, _ => Pair { score: Sim.below(6), outcome: Sim.below(2) }))
+    0 => :question(:blocks)
+    1 => :question(:query(List.filled_by(size, _ => Sim.below(8) - 1)))
+    else => :change(:upload(List.filled_by(size, _ => Pair {
+      score: Sim.below(6),
+      outcome: Sim.below(2),
+    })))
   }
 }
 
 fn any_step_with_window() -> Step {
   match Sim.below(6) {
-    0 => :window
-    1 => :resize(1 + Sim.below(6))
-    2 => :forget(u64(Sim.below(9)))
+    0 => :question(:window)
+    1 => :change(:resize(1 + Sim.below(6)))
+    2 => :change(:forget(u64(Sim.below(9))))
     else => any_step()
   }
 }
 
 fn request_line(step: Step) -> Text {
   match step {
-    :add(all) => "ADD {all.map(pair => "{pair.score} {pair.outcome}").join(" ")}\n"
-    :query(scores) => "QUERY {scores.map(score => "{score}").join(" ")}\n"
-    :blocks => "BLOCKS\n"
-    :window => "WINDOW\n"
-    :resize(size) => "WINDOW {size}\n"
-    :forget(last) => "FORGET {last}\n"
+    :question(:query(scores)) => "QUERY {scores.map(score => "{score}").join(" ")}\n"
+    :question(:blocks) => "BLOCKS\n"
+    :question(:window) => "WINDOW\n"
+    :change(:upload(all)) => "ADD {all.map(pair => "{pair.score} {pair.outcome}").join(" ")}\n"
+    :change(:resize(size)) => "WINDOW {size}\n"
+    :change(:forget(last)) => "FORGET {last}\n"
   }
 }
 
-// What a server that took one request at a time would reply.
+// What a server that took one request at a time would reply. It words the replies itself, so that a
+// slip in protocol.stet shows.
 fn model_reply(edit server: model.Server, step: Step) -> Text {
-  fit = model.fit_of(server.held_pairs())
   match step {
-    :add(all) => receipt_line(server.apply(:upload(all)))
-    :resize(size) => receipt_line(server.apply(:resize(size)))
-    :forget(last) => receipt_line(server.apply(:forget(last)))
+    :question(question) => model_answer(edit server, question)
+    :change(change) => receipt_line(server.apply(change))
+  }
+}
+
+fn model_answer(edit server: model.Server, question: Question) -> Text {
+  fit = model.fit_of(server.held_pairs())
+  match question {
     :window => receipt_line(server.apply(:forget(0)))  // which only reports
     :query(_) if server.held.is_empty() => "ERR no_data\n"
     :query(scores) if server.is_smooth =>

@@ -1,17 +1,20 @@
 // The protocol's requests and replies, as text. README.md describes them.
 import ./blocks { Block }
+import ./owner { Change }
 import ./pairs { Outcome, Pair, Score }
 import ./window { WindowReport, WindowSize }
 
 const beyond_any_pair: u64 = 1 << 63
 
+pub type Question = query(List<Score>) | blocks | window
+
+// What a line asks for. A `bad_` one has a known command, and then a mistake.
 pub type Request =
-  | add(List<Pair>)
-  | query(List<Score>)
-  | blocks
-  | window
-  | resize(WindowSize)
-  | forget(u64)
+  | question(Question)
+  | change(Change)
+  | bad_question(Refusal)
+  | bad_change(Refusal)
+  | unknown
 
 // The client is sent `ERR` and the case's name.
 pub type Refusal =
@@ -47,24 +50,41 @@ spec fn spell_number(words: [List<u8>], command: [u8]) -> Bool {
   words.size == 2 and words[0] == command and every byte in words[1] { byte.is_digit() }
 }
 
+pub fn request_of(line: [u8]) -> Request {
+  claim if result is not :unknown {
+    (result is :question(_) | :bad_question(_)) == is_question(line)
+  }
+
+  parse_request(line) catch refusal {
+    if refusal is :unknown_command { return :unknown }
+    if is_question(line) { :bad_question(refusal) } else { :bad_change(refusal) }
+  }
+}
+
 // The words are taken one at a time, since a list of them could be eight times the line's size.
-pub fn parse_request(line: [u8]) -> Request fails Refusal {
+fn parse_request(line: [u8]) -> Request fails Refusal {
   // No word of the line is dropped, repeated or misplaced.
-  claim if succeeds and result is :add(upload) { spell_upload(line.word_list(), upload) }
-  claim if succeeds and result is :query(scores) { spell_query(line.word_list(), scores) }
-  claim if succeeds and result is :blocks {
+  claim if succeeds and result is :change(:upload(upload)) {
+    spell_upload(line.word_list(), upload)
+  }
+
+  claim if succeeds and result is :question(:query(scores)) {
+    spell_query(line.word_list(), scores)
+  }
+
+  claim if succeeds and result is :question(:blocks) {
     line.word_list().size == 1 and line.word_list()[0] == "BLOCKS"
   }
 
-  claim if succeeds and result is :window {
+  claim if succeeds and result is :question(:window) {
     line.word_list().size == 1 and line.word_list()[0] == "WINDOW"
   }
 
-  claim if succeeds and result is :resize(size) {
+  claim if succeeds and result is :change(:resize(size)) {
     spell_number(line.word_list(), "WINDOW") and size == value_of_digits(line.word_list()[1], 10)
   }
 
-  claim if succeeds and result is :forget(last) {
+  claim if succeeds and result is :change(:forget(last)) {
     spell_number(line.word_list(), "FORGET")
       and last == min(value_of_digits(line.word_list()[1], 10), beyond_any_pair)
   }
@@ -82,23 +102,23 @@ pub fn parse_request(line: [u8]) -> Request fails Refusal {
       }
 
       if upload.is_empty() { fail Refusal.bad_arguments }
-      :add(upload)
+      :change(:upload(upload))
     }
     "QUERY" => {
       scores = (copy words).map(parse_score)
       if scores.is_empty() { fail Refusal.bad_arguments }
-      :query(scores)
+      :question(:query(scores))
     }
-    "BLOCKS" => if words.next() is none { :blocks } else { fail Refusal.bad_arguments }
+    "BLOCKS" => if words.next() is none { :question(:blocks) } else { fail Refusal.bad_arguments }
     "WINDOW" => {
-      size = words.next() else return :window
+      size = words.next() else return :question(:window)
       if words.next() is not none { fail Refusal.bad_arguments }
-      :resize(window.parse_size(size) else fail Refusal.bad_arguments)
+      :change(:resize(window.parse_size(size) else fail Refusal.bad_arguments))
     }
     "FORGET" => {
       last = words.next() else fail Refusal.bad_arguments
       if words.next() is not none { fail Refusal.bad_arguments }
-      :forget(parse_pair_number(last))
+      :change(:forget(parse_pair_number(last)))
     }
     else => fail Refusal.unknown_command
   }

@@ -3,24 +3,25 @@
 test "every upload that has a pair is accepted" (first: Pair, rest: List<Pair>) {
   upload = [first] + rest
   words = upload.map(pair => "{pairs.score_text(pair.score)} {pair.outcome}")
-  expect parse_request("ADD {words.join(" ")}") == :add(upload)
+  expect parse_request("ADD {words.join(" ")}") == :change(:upload(upload))
 }
 
 test "every query that has a score is accepted" (first: Score, rest: List<Score>) {
   scores = [first] + rest
-  expect parse_request("QUERY {scores.map(pairs.score_text).join(" ")}") == :query(scores)
+  expect parse_request("QUERY {scores.map(pairs.score_text).join(" ")}")
+    == :question(:query(scores))
 }
 
 test "every size of window is accepted" (size: WindowSize) {
-  expect parse_request("WINDOW {size}") == :resize(size)
+  expect parse_request("WINDOW {size}") == :change(:resize(size))
 }
 
 test "every number to forget is accepted, however many zeros lead it" (last: u64) {
   zeros = "0".repeat(each(0, 1, 30))
-  expect parse_request("FORGET {zeros}{last}") == :forget(min(last, beyond_any_pair))
+  expect parse_request("FORGET {zeros}{last}") == :change(:forget(min(last, beyond_any_pair)))
 }
 
-expect parse_request("FORGET {"9".repeat(100)}") == :forget(beyond_any_pair)
+expect parse_request("FORGET {"9".repeat(100)}") == :change(:forget(beyond_any_pair))
 expect parse_request("FORGET {"9".repeat(100)}x") fails :bad_arguments
 
 test "a question is known by its command, whatever mistakes follow" {

@@ -5,7 +5,7 @@ import server/listener
 import server/mailbox
 import ./owner { Change, Changes, Published, Receipt }
 import ./pairs { Score }
-import ./protocol
+import ./protocol { Question }
 
 const max_line_size = 65_536
 const reply_part_size = 16_384
@@ -36,7 +36,7 @@ pub fn handle_connection(edit connection: listener.Connection) {
   // No finished answer is held back during a wait for the owner, who may have a long queue.
   claim before mailbox.call<Change, Receipt>(_, _, _) { are_answers_flushed() }
 
-  var holds_answer = false
+  var holds_answer = false  // whether a question's reply may still be unsent
   loop {
     invariant holds_answer or are_answers_flushed()
     invariant after listener.Connection.read_line(_, _) returned earlier {
@@ -45,28 +45,29 @@ pub fn handle_connection(edit connection: listener.Connection) {
 
     connection.mark_idle()  // A shutdown doesn't wait for a connection that is between requests.
     line = connection.read_line(max_line_size)
-    request = protocol.parse_request(line) catch refusal {
-      connection.send(protocol.refusal_line(refusal))
-
-      // The client may be speaking some other protocol, so nothing more that it says is trusted.
-      if refusal is :unknown_command { return }
-      if protocol.is_question(line) { holds_answer = true }  // The error is its answer.
-      continue
-    }
 
     // `send` holds replies back while more requests are waiting. Receipts may stay held, since a
     // write to a client that has sent its uploads and left would end this before they were all in.
-    is_change = request is :add(_) | :resize(_) | :forget(_)
-    if is_change and holds_answer { connection.flush() }
-    holds_answer = not is_change
-
-    match take request {
-      :add(pairs) => connection.send(submit(:upload(pairs)))
-      :resize(size) => connection.send(submit(:resize(size)))
-      :forget(last) => connection.send(submit(:forget(last)))
-      :query(scores) => send_answers(edit connection, scores)
-      :blocks => send_blocks(edit connection)
-      :window => send_window(edit connection)
+    holds_answer = match take protocol.request_of(line) {
+      :question(question) => {
+        answer(edit connection, question)
+        true
+      }
+      :bad_question(refusal) => {
+        connection.send(protocol.refusal_line(refusal))
+        true
+      }
+      :change(change) => {
+        if holds_answer { connection.flush() }
+        connection.send(submit(change))
+        false
+      }
+      :bad_change(refusal) => {
+        connection.send(protocol.refusal_line(refusal))
+        holds_answer
+      }
+      // The client may be speaking some other protocol, so nothing more that it says is trusted.
+      :unknown => return connection.send(protocol.refusal_line(:unknown_command))
     }
   }
 }
@@ -97,6 +98,14 @@ fn submit(take change: Change) -> Text {
     :no_window => protocol.refusal_line(:no_window)
     :too_far => protocol.refusal_line(:too_far)
     :stopped => fail listener.EndReason.aborted
+  }
+}
+
+fn answer(edit connection: listener.Connection, question: Question) {
+  match question {
+    :query(scores) => send_answers(edit connection, scores)
+    :blocks => send_blocks(edit connection)
+    :window => send_window(edit connection)
   }
 }
 

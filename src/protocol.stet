@@ -1,6 +1,6 @@
 // The protocol's requests and replies, as text. README.md describes them.
-import ./blocks { Block }
-import ./owner { Change }
+import ./blocks { Block, Probability }
+import ./owner { Change, Receipt }
 import ./pairs { Outcome, Pair, Score }
 import ./window { WindowReport, WindowSize }
 
@@ -149,6 +149,27 @@ fn parse_pair_number(word: Str) -> u64 fails Refusal {
   if word.bytes.parse_digits(10) is some(number) { u64(number) } else { beyond_any_pair }
 }
 
+// Returns none for a change that was cut short, since no reply would be true.
+pub fn receipt_line(receipt: Receipt) -> Text? {
+  match receipt {
+    :accepted(total) => "OK {total}\n"
+    :window(report) => window_line(report)
+    :full => refusal_line(:full)
+    :no_window => refusal_line(:no_window)
+    :too_far => refusal_line(:too_far)
+    :stopped => none
+  }
+}
+
+// A query's reply is worded a piece at a time, since a long one is sent in parts.
+pub fn start_answers(accepted: Int) -> Text { "OK {accepted}" }
+
+pub fn add_answer(edit reply: Text, probability: Probability) { reply.add(" {probability}") }
+
+pub fn end_answers(edit reply: Text) { reply.add("\n") }
+
+pub fn blocks_header(accepted: Int, count: Int) -> Text { "OK {accepted} {count}\n" }
+
 pub fn block_line(block: Block) -> Text {
   scores = "{pairs.score_text(block.low)} {pairs.score_text(block.high)}"
   "{scores} {block.weight} {block.positives} {block.mean()}\n"
@@ -159,3 +180,7 @@ pub fn window_line(report: WindowReport) -> Text {
 }
 
 pub fn refusal_line(refusal: Refusal) -> Text { "ERR {refusal.name}\n" }
+
+// These are sent as the listener closes a connection.
+pub const busy_line = "ERR busy\n"
+pub const too_long_line = "ERR too_long\n"

@@ -1,4 +1,5 @@
-// Handles one connection: it reads each line, parses it, and sends the reply.
+// Handles one connection: it reads each line, and sends the reply. protocol.stet has all the
+// wording.
 import net
 import tasks
 import server/listener
@@ -74,6 +75,7 @@ pub fn handle_connection(edit connection: listener.Connection) {
 
 fn submit(take change: Change) -> Text {
   // The change is handed over just once, and the client is told only what the owner said of it.
+  // The replies are spelled out again here, so that a slip in protocol.stet can't change both.
   claim mailbox.call.calls.size == 1
   claim before mailbox.call<Change, Receipt>(_, request, _) { request == old change }
   claim if succeeds {
@@ -91,14 +93,7 @@ fn submit(take change: Change) -> Text {
 
   // If the owner doesn't answer, the change may or may not be made, so no reply would be true.
   receipt = mailbox.call(Changes, change) catch _ { fail listener.EndReason.aborted }
-  match receipt {
-    :accepted(total) => "OK {total}\n"
-    :full => protocol.refusal_line(:full)
-    :window(report) => protocol.window_line(report)
-    :no_window => protocol.refusal_line(:no_window)
-    :too_far => protocol.refusal_line(:too_far)
-    :stopped => fail listener.EndReason.aborted
-  }
+  protocol.receipt_line(receipt) else fail listener.EndReason.aborted
 }
 
 fn answer(edit connection: listener.Connection, question: Question) {
@@ -113,22 +108,23 @@ fn send_answers(edit connection: listener.Connection, scores: [Score]) {
   claim Published.latest.calls.size == 1  // The whole reply comes from one snapshot.
 
   snapshot = Published.latest()
-  var reply = "OK {snapshot.accepted}"
+  var reply = protocol.start_answers(snapshot.accepted)
   for score in scores {
     probability =
       snapshot.calibrate(score) else return connection.send(protocol.refusal_line(:no_data))
-    reply.add(" {probability}")
+    protocol.add_answer(edit reply, probability)
     send_if_long(edit connection, edit reply)
   }
 
-  connection.send(reply + "\n")
+  protocol.end_answers(edit reply)
+  connection.send(reply)
 }
 
 fn send_blocks(edit connection: listener.Connection) {
   claim Published.latest.calls.size == 1  // The whole reply comes from one snapshot.
 
   snapshot = Published.latest()
-  var reply = "OK {snapshot.accepted} {snapshot.blocks.size}\n"
+  var reply = protocol.blocks_header(snapshot.accepted, snapshot.blocks.size)
   for block in snapshot.blocks {
     send_if_long(edit connection, edit reply)
     reply.add(protocol.block_line(block))
@@ -155,8 +151,8 @@ fn send_if_long(edit connection: listener.Connection, edit reply: Text) {
 
 pub fn send_goodbye(socket: net.Conn, reason: listener.EndReason) {
   match reason {
-    :full => _ = Net.write(socket, "ERR busy\n")
-    :too_long => _ = Net.write(socket, "ERR too_long\n")
+    :full => _ = Net.write(socket, protocol.busy_line)
+    :too_long => _ = Net.write(socket, protocol.too_long_line)
     :draining | :idle | :stopped(_) | :closed | :aborted => {}
   }
 }

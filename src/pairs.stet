@@ -10,13 +10,13 @@ pub type Outcome = Int where 0 <= it <= 1
 
 pub data Pair { score: Score, outcome: Outcome }
 
-pub fn parse_score(text: Str) -> Score? {
+pub fn score_from_text(text: Str) -> Score? {
   number = try text.to_float()
   distance = Int(number.abs().bits())
   Score.of(if number < 0.0 { -distance } else { distance })
 }
 
-// Returns the fewest significant digits that `parse_score` reads as the same score.
+// Returns the fewest significant digits that `score_from_text` reads as the same score.
 pub fn score_text(score: Score) -> Text {
   magnitude = F64.from_bits(u64(score.abs()))
   "{if score < 0 { -magnitude } else { magnitude }}"

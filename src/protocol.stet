@@ -28,7 +28,7 @@ pub type Refusal =
   | too_far
 
 spec fn is_score(word: [u8], score: Score) -> Bool {
-  word.utf8() is some(text) and pairs.parse_score(text) == score
+  word.utf8() is some(text) and pairs.score_from_text(text) == score
 }
 
 // `words` are "ADD" and then just these pairs, in order.
@@ -132,7 +132,7 @@ pub fn is_question(line: [u8]) -> Bool {
 }
 
 fn parse_score(word: Str) -> Score fails Refusal {
-  pairs.parse_score(word) else fail Refusal.bad_score
+  pairs.score_from_text(word) else fail Refusal.bad_score
 }
 
 fn parse_outcome(word: Str) -> Outcome fails Refusal {

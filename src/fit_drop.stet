@@ -62,8 +62,8 @@ fn remove_by_range(edit root: Node, edit queue: PairQueue, count: Int) -> Bool {
 
 spec fn pairs_in(queues: [PairQueue]) -> [Pair] { queues.flat_map(queue => queue.items()) }
 
-// This is just a push, which the proof needs to take apart from its caller's loop.
-fn set_aside(edit waiting: List<PairQueue>, at: Int, pair: Pair) {
+// This is just a push. The proof needs it apart from its caller's loop, and speed needs it inline.
+inline fn set_aside(edit waiting: List<PairQueue>, at: Int, pair: Pair) {
   proved require 0 <= at < waiting.size
   claim is_permutation(pairs_in(waiting), pairs_in(old waiting) + [pair])
 

@@ -1,5 +1,7 @@
-// Helpers for the fit's tests, which are what grow and shrink the tree.
+expect [0, 1, 4, 5, 8, 9, 16, 17, 32, 33, 63].map(size => leaf_room(size))
+  == [0, 4, 4, 8, 8, 16, 16, 32, 32, 64, 64]
 
+// This and the next are for fit.tests, which grows and shrinks the tree.
 pub fn depth(node: Node) -> Int {
   match node.content {
     :leaf(_) => 0

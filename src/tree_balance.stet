@@ -9,15 +9,14 @@ const max_leaf_size = 63
 // With a smaller one, joining three leaves could lower a node by two levels at once.
 const min_leaf_size = 24
 
-// The room that a leaf's list should have for `size` points, which is what it would grow to by
-// doubling. Lists of every size in between would leave gaps in the heap that new pairs can't use.
-table leaf_room(size: Size) -> Size {
-  0       => 0
-  1..=4   => 4
-  5..=8   => 8
-  9..=16  => 16
-  17..=32 => 32
-  else    => 64
+// The room that a leaf's list should have for `size` points. Lists of every size in between would
+// leave gaps in the heap that new pairs can't use. For speed, the usual sizes are tested first.
+fn leaf_room(size: Size) -> Size {
+  if size > 32 { return 64 }
+  if size > 16 { return 32 }
+  if size > 8 { return 16 }
+  if size > 4 { return 8 }
+  if size > 0 { 4 } else { 0 }
 }
 
 // No memory could hold a balanced tree that's any higher.
@@ -55,7 +54,8 @@ spec fn is_nearly_balanced(content: Content) -> Bool {
   }
 }
 
-// Mends a node after one pair has come or gone beneath it.
+// Mends a node after one pair has come or gone beneath it. It's inline for speed, since it runs at
+// every level.
 inline fn rebalance(edit content: Content) {
   proved require is_sorted(content) and is_nearly_balanced(content)
   claim is_sorted(content) and is_balanced(content) and points_of(content) == points_of(old content)

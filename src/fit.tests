@@ -1,7 +1,6 @@
 import random
-import runtime
 import tasks
-import ./memory
+import ./meter
 import ./model
 import ./pairs { Outcome, max_score }
 
@@ -150,8 +149,6 @@ test "a drop in several ranges leaves the model's fit, and later pairs push out 
   expect fit.snapshot().blocks == model.fit_of((held + stream[..count])[10..] + stream[..10])
 }
 
-fn steps_so_far() -> Int { runtime.read(:test_steps) else panic("this is a test") }
-
 test "a drop's turns are short, and it stops at whichever one it's canceled" {
   var fit = Fit(50_000)
   fit.add(large_stream())
@@ -161,9 +158,8 @@ test "a drop's turns are short, and it stops at whichever one it's canceled" {
   tasks.cancel_when_with(
     edit fit,
     () => for _ in 0..turns {
-      before = steps_so_far()
-      _ = tasks.yield_now()
-      expect steps_so_far() - before < 500_000  // under a millisecond
+      steps = meter.steps_during(() => { _ = tasks.yield_now() })
+      expect steps < 500_000  // under a millisecond
     },
     lent => { expect not lent.forget(10_000) },
   )
@@ -177,7 +173,7 @@ test "an upload never makes the fit's memory jump, however its scores are spread
   (first, gap) = each((0, 1), (-2000, 1), (1 << 61, 1 << 20), (-(1 << 61), 1 << 50))
   is_falling = each(false, true)
   early_copies = each(1, 10)  // With more, the tree's levels all begin together, and grow in step.
-  memory.measure(() => {
+  meter.tracking_memory(() => {
     var fit = Fit()
 
     // Each fraction gets a block of its own, with that mean.
@@ -192,9 +188,9 @@ test "an upload never makes the fit's memory jump, however its scores are spread
           outcome: if i % weight < positives { 1 } else { 0 },
         })
 
-        before = memory.in_use()
+        before = meter.memory_in_use()
         fit.add(upload)
-        expect memory.in_use() <= before * 13 / 10 + 5000 * upload.size
+        expect meter.memory_in_use() <= before * 13 / 10 + 5000 * upload.size
       }
     }
 
@@ -204,36 +200,36 @@ test "an upload never makes the fit's memory jump, however its scores are spread
 
 test "a full window takes no more memory as pairs pass through, even in new ranges" {
   gap = each(0, 1, -1, 1 << 45)
-  memory.measure(() => {
+  meter.tracking_memory(() => {
     var fit = Fit(1000)
-    before = memory.in_use()
+    before = meter.memory_in_use()
     for start in 0..20_000 by 500 {
       fit.add(List.filled_by(500, i => Pair { score: (start + i) * gap, outcome: i % 2 }))
-      expect memory.in_use() - before < 200_000
+      expect meter.memory_in_use() - before < 200_000
     }
   })
 }
 
 test "forgetting gives memory back, though the pairs that are left span the same scores" {
-  memory.measure(() => {
+  meter.tracking_memory(() => {
     var rng = random.new(1), fit = Fit(10_000)
-    before = memory.in_use()
+    before = meter.memory_in_use()
     fit.add(List.filled_by(10_000, _ => Pair { score: rng.below(1 << 50), outcome: rng.below(2) }))
     for held in [4000, 2000, 1000, 0] {
       expect fit.forget(fit.accepted - fit.forgotten - held)
       end_chunks = if held > 0 { 32 << 10 } else { 0 }  // The queue's two may be nearly empty.
-      expect memory.in_use() - before < 110 * held + end_chunks + 2000
+      expect meter.memory_in_use() - before < 110 * held + end_chunks + 2000
     }
   })
 }
 
 // What the fit takes for each pair that it holds, once `stream` has passed through.
 fn bytes_per_pair(window: WindowSize?, stream: [Pair]) -> Int {
-  memory.measure(() => {
-    before = memory.in_use()
+  meter.tracking_memory(() => {
+    before = meter.memory_in_use()
     var fit = Fit(window)
     for upload in stream.chunks(500) { fit.add(upload) }
-    (memory.in_use() - before) / (fit.accepted - fit.forgotten)
+    (meter.memory_in_use() - before) / (fit.accepted - fit.forgotten)
   })
 }
 

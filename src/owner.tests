@@ -3,7 +3,7 @@ import random
 import runtime
 import sim
 import tasks
-import ./memory
+import ./meter
 import ./model
 import ./turns { pairs_per_turn }
 
@@ -247,16 +247,16 @@ test "a drop takes no more memory than a full server has left, however close the
   }
 
   change = if is_resize { Change.resize(newer.size) } else { Change.forget(u64(older.size)) }
-  memory.measure(() => {
+  meter.tracking_memory(() => {
     var fit = Fit(1_000_000)
     _ = accept(edit fit, older + newer)
-    room = memory.in_use() * 13 / 10
+    room = meter.memory_in_use() * 13 / 10
     tasks.cancel_when(
       () => { _ = apply(edit fit, change) },
-      () => while tasks.yield_now() { expect memory.in_use() <= room },
+      () => while tasks.yield_now() { expect meter.memory_in_use() <= room },
     )
 
-    expect memory.in_use() <= room
+    expect meter.memory_in_use() <= room
     expect Published.latest().held == newer.size
   })
 }
@@ -278,12 +278,6 @@ fn spread_pairs(spread: Spread, count: Int) -> List<Pair> {
   })
 }
 
-fn steps_to_apply(edit fit: Fit, change: Change) -> Int {
-  before = runtime.read(:test_steps) else panic("this is a test")
-  _ = apply(edit fit, change)
-  (runtime.read(:test_steps) else panic("this is a test")) - before
-}
-
 // A drop may take as long as uploading what it keeps, and a microsecond for each pair that it
 // drops. These 600 steps are about a fifth of that, which leaves the rest for reading from memory.
 test "a drop's work is at most an upload of what's kept, and a little for each dropped pair" (
@@ -297,10 +291,11 @@ test "a drop's work is at most an upload of what's kept, and a little for each d
   kept = spread_pairs(kept_spread, 1000 * kept_thousands + 1)
 
   var fresh = Fit(1_000_000), fit = Fit(1_000_000)
-  upload_steps = steps_to_apply(edit fresh, :upload(kept))
+  upload_steps = meter.steps_during(() => { _ = apply(edit fresh, :upload(kept)) })
   _ = accept(edit fit, dropped + kept)
 
   change = if is_resize { Change.resize(kept.size) } else { Change.forget(u64(dropped.size)) }
-  expect steps_to_apply(edit fit, change) <= upload_steps + 600 * dropped.size
+  drop_steps = meter.steps_during(() => { _ = apply(edit fit, change) })
+  expect drop_steps <= upload_steps + 600 * dropped.size
   expect Published.latest().blocks == fresh.snapshot().blocks
 }

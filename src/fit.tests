@@ -1,5 +1,6 @@
 import random
 import tasks
+import /test/fractions
 import ./meter
 import ./model
 import ./pairs { Outcome, max_score }
@@ -177,21 +178,16 @@ test "an upload never makes the fit's memory jump, however its scores are spread
     var fit = Fit()
 
     // Each fraction gets a block of its own, with that mean.
-    for weight in 2..=60 {
-      for at in 1..weight {
-        positives = if is_falling { weight - at } else { at }
-        if positives.gcd(weight) != 1 { continue }
-        score = first + 4000 * positives / weight * gap
-        size = weight * (if weight < 20 { early_copies } else { 1 })
-        upload = List.filled_by(size, i => Pair {
-          score,
-          outcome: if i % weight < positives { 1 } else { 0 },
-        })
+    for fraction in fractions.by_weight(60) {
+      weight = fraction.weight
+      positives = if is_falling { weight - fraction.positives } else { fraction.positives }
+      score = first + 4000 * positives / weight * gap
+      size = weight * (if weight < 20 { early_copies } else { 1 })
+      upload = List.filled_by(size, i => Pair { score, outcome: Int(i % weight < positives) })
 
-        before = meter.memory_in_use()
-        fit.add(upload)
-        expect meter.memory_in_use() <= before * 13 / 10 + 5000 * upload.size
-      }
+      before = meter.memory_in_use()
+      fit.add(upload)
+      expect meter.memory_in_use() <= before * 13 / 10 + 5000 * upload.size
     }
 
     expect fit.snapshot().blocks.size == 1101

@@ -6,6 +6,7 @@ import tasks
 import server/scenarios {
   checkpoint, close, run_command, send_sigterm, wait, write_bytes, write_bytes_until,
 }
+import /test/fractions
 import ./model
 import ./owner { Change }
 import ./pairs { Pair }
@@ -427,15 +428,9 @@ test "a long reply that's read slowly keeps to one snapshot, and holds nobody up
 
 // Gives each fraction a block with that mean, at a score that takes many digits to print.
 fn upload_many_blocks() {
-  for weight in 2..=36 {
-    var line = "ADD"
-    for positives in 1..weight {
-      if positives.gcd(weight) != 1 { continue }
-      score = F64(positives) / F64(weight) / 7e100
-      line.add(" {score} 1".repeat(positives) + " {score} 0".repeat(weight - positives))
-    }
-
-    expect send("uploader", "{line}\n").starts_with("OK")
+  for group in fractions.by_weight(36).chunks_by(fraction => fraction.weight) {
+    words = group.map(fraction => fraction.words_at(fraction.value() / 7e100))
+    expect send("uploader", "ADD{words.join("")}\n").starts_with("OK")
   }
 }
 

@@ -3,6 +3,7 @@ import random
 import runtime
 import sim
 import tasks
+import /test/fractions
 import ./meter
 import ./model
 import ./turns { pairs_per_turn }
@@ -203,19 +204,6 @@ test "an owner that's canceled while it drops pairs ends, and publishes nothing 
   expect Published.latest().value == Snapshot(2000, 2000, model.fit_of(numbered_pairs(2000)), 2000)
 }
 
-// The fractions above 0 and up to 1 that have at most this denominator, as rising (positives,
-// weight).
-fn rising_fractions(max_weight: Int) -> List<(Int, Int)> {
-  var fractions = List<(Int, Int)>()
-  for weight in 1..=max_weight {
-    for positives in 1..=weight {
-      if positives.gcd(weight) == 1 { fractions.push((positives, weight)) }
-    }
-  }
-
-  fractions.sorted_by(((positives, weight)) => F64(positives) / F64(weight))
-}
-
 type GapBits = Int where 0 <= it <= 40
 type Denominator = Int where 8 <= it <= 16
 
@@ -227,16 +215,18 @@ test "a drop takes no more memory than a full server has left, however close the
   has_outliers: Bool,
   is_resize: Bool,
 ) {
-  fractions = rising_fractions(max_weight)
+  means = fractions.rising(max_weight)
   var older = List<Pair>(), newer = List<Pair>()
   for cluster in 0..8 {
     first = cluster << 52
-    cover = Pair { score: first + (fractions.size << gap_bits), outcome: 0 }
-    older.grow_by(2 * fractions.sum(((_, weight)) => weight), cover)
+    cover = Pair { score: first + (means.size << gap_bits), outcome: 0 }
+    older.grow_by(2 * means.sum(mean => mean.weight), cover)
     for round in 0..max_weight {
-      for at, (positives, weight) in fractions {
+      for at, mean in means {
         score = first + (at << gap_bits)
-        if round < weight { newer.push(Pair { score, outcome: Int(round < positives) }) }
+        if round < mean.weight {
+          newer.push(Pair { score, outcome: Int(round < mean.positives) })
+        }
       }
     }
 

@@ -1,5 +1,6 @@
 // Checks that the built server stays within its memory limit when scores are tightly clustered.
 import random
+import ./fractions
 import ./harness { Client, calibrated_upload, with_server }
 
 fn main() {
@@ -14,15 +15,7 @@ fn float_above(whole: Int, steps: Int) -> F64 { F64.from_bits(F64(whole).bits() 
 // Each cluster has 64 rising means. Older pairs just above it pool those into one block, until
 // `request` drops them.
 fn check_uncovering_blocks(request: Str, size_after: Int) {
-  var fractions = List<(Int, Int)>()
-  for weight in 1..=14 {
-    for positives in 1..=weight {
-      if positives.gcd(weight) == 1 { fractions.push((positives, weight)) }
-    }
-  }
-
-  fractions.sort_by(((positives, weight)) => F64(positives) / F64(weight))
-
+  means = fractions.rising(14)
   var client = Client()
   for cluster in 1..=1200 {
     line = "ADD" + " {float_above(cluster, 65)} 0".repeat(1500)
@@ -32,9 +25,9 @@ fn check_uncovering_blocks(request: Str, size_after: Int) {
   for cluster in 1..=1200 {
     var line = "ADD"
     for round in 0..14 {
-      for at, (positives, weight) in fractions {
-        if round < weight {
-          line.add(" {float_above(cluster, at)} {Int(round < positives)}")
+      for at, mean in means {
+        if round < mean.weight {
+          line.add(" {float_above(cluster, at)} {Int(round < mean.positives)}")
         }
       }
     }

@@ -2,6 +2,7 @@
 // is its path, and PORT is a free port.
 import random
 import tasks
+import ./fractions
 import ./harness { Client, integer, number, random_upload, with_server }
 
 fn main() {
@@ -64,25 +65,16 @@ fn check_many_clients() {
   }
 }
 
-fn upload_at(score: F64, positives: Int, weight: Int) -> Text {
-  "ADD" + " {score} 1".repeat(positives) + " {score} 0".repeat(weight - positives)
-}
-
-// Each fraction as a score with that mean gives the most blocks that so many pairs can have.
 fn check_long_listing() {
-  var client = Client(), accepted = 0, count = 0
-  for weight in 2..=150 {
-    for positives in 1..weight {
-      if positives.gcd(weight) != 1 { continue }
-      score = F64(positives) / F64(weight)
-      accepted += weight
-      count += 1
-      client.expect_reply(upload_at(score, positives, weight), "OK {accepted}")
-    }
+  var client = Client(), accepted = 0
+  all = fractions.by_weight(150)
+  for fraction in all {
+    accepted += fraction.weight
+    client.expect_reply("ADD" + fraction.words_at(fraction.value()), "OK {accepted}")
   }
 
   if client.check_blocks() != accepted { panic("pairs were lost or counted twice") }
-  client.expect_reply("BLOCKS", "OK {accepted} {count}")
+  client.expect_reply("BLOCKS", "OK {accepted} {all.size}")
 }
 
 fn check_full_memory() {
@@ -104,21 +96,17 @@ fn check_full_memory() {
 // Every level of the fit's tree holds all of these blocks, and some 30,000 of them fill the memory.
 fn check_full_of_blocks() {
   var client = Client(), accepted = 0
-  for weight in 2..=400 {
-    for positives in 1..weight {
-      if positives.gcd(weight) != 1 { continue }
-      score = 0.9 + 1e-9 * F64(positives) / F64(weight)
-      reply = client.ask(upload_at(score, positives, weight))
-      if reply == "ERR full" {
-        var analyst = Client()
-        if analyst.check_blocks() != accepted { panic("pairs were lost or counted twice") }
-        analyst.expect_reply("QUERY {0.9 + 1e-9 / 2.0}", "OK {accepted} 0.500000000")
-        return
-      }
-
-      accepted += weight
-      if reply != "OK {accepted}" { panic("unexpected reply {reply}") }
+  for fraction in fractions.by_weight(400) {
+    reply = client.ask("ADD" + fraction.words_at(0.9 + 1e-9 * fraction.value()))
+    if reply == "ERR full" {
+      var analyst = Client()
+      if analyst.check_blocks() != accepted { panic("pairs were lost or counted twice") }
+      analyst.expect_reply("QUERY {0.9 + 1e-9 / 2.0}", "OK {accepted} 0.500000000")
+      return
     }
+
+    accepted += fraction.weight
+    if reply != "OK {accepted}" { panic("unexpected reply {reply}") }
   }
 
   panic("the memory never filled")

@@ -39,12 +39,9 @@ fn check_shrinking() {
   if client.read_line() != "OK 3000004 4 4" { panic("the drop wasn't confirmed") }
   if Clock.monotonic() - sent > 3s { panic("the drop took {Clock.monotonic() - sent}") }
 
-  client.expect_reply("BLOCKS", "OK 3000004 3")
-  for expected in [
+  client.expect_listing("OK 3000004 3", [
     "0.1 0.1 1 0 0.000000000",
     "0.4 0.6 2 1 0.500000000",
     "0.9 0.9 1 1 1.000000000",
-  ] {
-    if client.read_line() != expected { panic("a block isn't {expected}") }
-  }
+  ])
 }

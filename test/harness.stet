@@ -60,6 +60,13 @@ pub fn Client.expect_closed(edit self) {
   panic("expected the connection to close, got {line.first_bytes(80)}")
 }
 
+pub fn Client.expect_listing(edit self, header: Str, blocks: [Str]) {
+  @expect_reply("BLOCKS", header)
+  for expected in blocks {
+    if @read_line() != expected { panic("a block isn't {expected}") }
+  }
+}
+
 // Asks for the blocks, checks the rules, and returns how many pairs they hold.
 pub fn Client.check_blocks(edit self) -> Int {
   header = @ask("BLOCKS")
@@ -81,45 +88,46 @@ pub fn integer(word: Str) -> Int { word.to_int() else panic("{word} isn't an int
 
 pub fn number(word: Str) -> F64 { word.to_float() else panic("{word} isn't a number") }
 
-// A thousand pairs, in which a score's true probability is its square.
-pub fn random_upload(edit rng: random.Rng) -> Text {
+// An `ADD` of a thousand pairs with scores from `draw_score`, which is even from 0 to 1 unless it's
+// given. A pair is positive with the probability of its score raised to `power`.
+pub fn random_upload(
+  edit rng: random.Rng,
+  power: Int = 1,
+  draw_score: fn(edit random.Rng) -> F64 = even_score,
+) -> Text {
   var line = "ADD"
   for _ in 0..1000 {
-    score = rng.float()
-    line.add(" {score} {if rng.float() < score * score { 1 } else { 0 }}")
+    score = draw_score(edit rng)
+    line.add(" {score} {Int(rng.float() < score.powi(power))}")
   }
 
   line
 }
 
-// Uploads until a line is refused, and returns that line and the last count that was confirmed.
-pub fn Client.fill(edit self, edit rng: random.Rng) -> (Text, Int) {
-  var accepted = 0
-  for _ in 0..5000 {
-    line = random_upload(edit rng)
+pub fn even_score(edit rng: random.Rng) -> F64 { rng.float() }
+
+// Sends `upload_at(0)`, `upload_at(1)` and so on, until the server is full. Returns the line that
+// it refused, and its count of pairs, which was `accepted` at first.
+pub fn Client.fill(
+  edit self,
+  max_uploads: Int,
+  accepted: Int = 0,
+  upload_at: fn(Int) -> Text,
+) -> (Text, Int) {
+  var count = accepted
+  for at in 0..max_uploads {
+    line = upload_at(at)
     reply = @ask(line)
-    if reply == "ERR full" { return (line, accepted) }
-    accepted = integer(reply.trim_prefix("OK "))
+    if reply == "ERR full" { return (line, count) }
+    count += line.words().count() / 2
+    if reply != "OK {count}" { panic("unexpected reply {reply}") }
   }
 
   panic("the memory never filled")
 }
 
-// A thousand pairs with scores from `draw_score`, each positive as often as its score says.
-pub fn calibrated_upload(edit rng: random.Rng, draw_score: fn(edit random.Rng) -> F64) -> Text {
-  var line = "ADD"
-  for _ in 0..1000 {
-    score = draw_score(edit rng)
-    line.add(" {score} {Int(rng.float() < score)}")
-  }
-
-  line
-}
-
 // Sends a fresh server `count` pairs whose scores are drawn evenly from 0 to 1.
 pub fn Client.upload_even_pairs(edit self, count: Int) {
   var rng = random.new(1)
-  for accepted in 1000..=count by 1000 {
-    @expect_reply(calibrated_upload(edit rng, r => r.float()), "OK {accepted}")
-  }
+  for accepted in 1000..=count by 1000 { @expect_reply(random_upload(edit rng), "OK {accepted}") }
 }

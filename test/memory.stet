@@ -1,7 +1,7 @@
 // Checks that the built server stays within its memory limit when scores are tightly clustered.
 import random
 import ./fractions
-import ./harness { Client, calibrated_upload, with_server }
+import ./harness { Client, random_upload, with_server }
 
 fn main() {
   size = 1_000_000_000
@@ -46,7 +46,8 @@ fn check_uncovering_blocks(request: Str, size_after: Int) {
 pub fn check_broken_ties(spread: F64) {
   var client = Client(), rng = random.new(1)
   for lines in 1..=3000 {
-    line = calibrated_upload(edit rng, r => F64(r.below(10_000)) / 10_000.0 + spread * r.float())
+    line =
+      random_upload(edit rng, draw_score: r => F64(r.below(10_000)) / 10_000.0 + spread * r.float())
     client.expect_reply(line, "OK {lines * 1000}")
   }
 

@@ -51,7 +51,7 @@ fn check_many_clients() {
   _ = tasks.map_index(50, seed => {
     var client = Client(), rng = random.new(u64(seed))
     for _ in 0..10 {
-      confirmed = integer(client.ask(random_upload(edit rng)).trim_prefix("OK "))
+      confirmed = integer(client.ask(random_upload(edit rng, power: 2)).trim_prefix("OK "))
       if client.check_blocks() < confirmed { panic("a confirmed upload is missing") }
     }
   })
@@ -77,14 +77,17 @@ fn check_long_listing() {
   client.expect_reply("BLOCKS", "OK {accepted} {all.size}")
 }
 
+fn fill_with_random_pairs(
+  edit client: Client,
+  edit rng: random.Rng,
+  accepted: Int = 0,
+) -> (Text, Int) {
+  client.fill(5000, accepted, _ => random_upload(edit rng, power: 2))
+}
+
 fn check_full_memory() {
-  var client = Client(), rng = random.new(1), accepted = 0
-  loop {
-    reply = client.ask(random_upload(edit rng))
-    if reply == "ERR full" { break }
-    accepted += 1000
-    if reply != "OK {accepted}" or accepted > 5_000_000 { panic("unexpected reply {reply}") }
-  }
+  var client = Client(), rng = random.new(1)
+  (_, accepted) = fill_with_random_pairs(edit client, edit rng)
 
   var analyst = Client()
   if analyst.check_blocks() != accepted { panic("a refused upload was counted") }
@@ -95,21 +98,14 @@ fn check_full_memory() {
 
 // Every level of the fit's tree holds all of these blocks, and some 30,000 of them fill the memory.
 fn check_full_of_blocks() {
-  var client = Client(), accepted = 0
-  for fraction in fractions.by_weight(400) {
-    reply = client.ask("ADD" + fraction.words_at(0.9 + 1e-9 * fraction.value()))
-    if reply == "ERR full" {
-      var analyst = Client()
-      if analyst.check_blocks() != accepted { panic("pairs were lost or counted twice") }
-      analyst.expect_reply("QUERY {0.9 + 1e-9 / 2.0}", "OK {accepted} 0.500000000")
-      return
-    }
+  var client = Client()
+  all = fractions.by_weight(400)
+  (_, accepted) =
+    client.fill(all.size, at => "ADD" + all[at].words_at(0.9 + 1e-9 * all[at].value()))
 
-    accepted += fraction.weight
-    if reply != "OK {accepted}" { panic("unexpected reply {reply}") }
-  }
-
-  panic("the memory never filled")
+  var analyst = Client()
+  if analyst.check_blocks() != accepted { panic("pairs were lost or counted twice") }
+  analyst.expect_reply("QUERY {0.9 + 1e-9 / 2.0}", "OK {accepted} 0.500000000")
 }
 
 // This much memory has room for a few dozen connections.
@@ -153,43 +149,35 @@ fn check_moving_scores() {
     client.expect_reply(line, "OK {start + 1000}")
   }
 
-  client.expect_reply("BLOCKS", "OK 2000000 2")
-  for expected in [
+  client.expect_listing("OK 2000000 2", [
     "1900001 1950000 50000 0 0.000000000",
     "1950001 2000000 50000 50000 1.000000000",
-  ] {
-    if client.read_line() != expected { panic("a block isn't {expected}") }
-  }
+  ])
 }
 
 fn check_room_after_forgetting() {
   var client = Client(), rng = random.new(1)
-  (refused, first) = client.fill(edit rng)
+  (refused, first) = fill_with_random_pairs(edit client, edit rng)
   client.expect_reply("WINDOW", "OK {first} {first} 5000000")
   client.expect_reply("FORGET {first}", "OK {first} 0 5000000")
   client.expect_reply(refused, "OK {first + 1000}")
 
   // Nearly all of the room comes back, and so does most of it when only some pairs are forgotten.
-  (_, second) = client.fill(edit rng)
+  (_, second) = fill_with_random_pairs(edit client, edit rng, first + 1000)
   if second - first < first * 9 / 10 { panic("{second - first} pairs fit in the room of {first}") }
 
   half = (second - first) / 2
   client.expect_reply("WINDOW {half}", "OK {second} {half} {half}")
   client.expect_reply("WINDOW 5000000", "OK {second} {half} 5000000")
-  (_, third) = client.fill(edit rng)
+  (_, third) = fill_with_random_pairs(edit client, edit rng, second)
   if third - second < half / 2 { panic("{third - second} pairs fit in the room of {half}") }
 }
 
 // With one score, the window's queue is all that grows.
 fn check_full_of_one_score() {
-  var client = Client(), accepted = 0
+  var client = Client()
   longest = "ADD" + " 1 1".repeat(16_383)
-  loop {
-    reply = client.ask(longest)
-    if reply == "ERR full" { break }
-    accepted += 16_383
-    if reply != "OK {accepted}" or accepted > 5_000_000 { panic("unexpected reply {reply}") }
-  }
+  (_, accepted) = client.fill(5_000_000.ceil_div(16_383), _ => longest)
 
   client.expect_reply("WINDOW 1", "OK {accepted} 1 1")
   client.expect_reply(longest, "OK {accepted + 16_383}")
@@ -201,7 +189,7 @@ fn check_dropping_a_million() {
   var client = Client(), analyst = Client(), rng = random.new(1)
   started = Clock.monotonic()
   for lines in 1..=1010 {
-    client.expect_reply(random_upload(edit rng), "OK {lines * 1000}")
+    client.expect_reply(random_upload(edit rng, power: 2), "OK {lines * 1000}")
   }
 
   before = analyst.ask("QUERY 0.5")

@@ -1,12 +1,12 @@
 // The checks that take too long for the gate, or that time an optimized build. After `stet build`,
 // run them with `PROGRAM=tmp/main PORT=7071 stet run slow/largest.stet`.
 import /test/harness { Client, with_server }
-import /test/memory
+import /test/window_memory
 
 fn main() {
   with_server("1G", check_emptying, window: 3_000_000)
   with_server("1G", check_shrinking, window: 3_000_000)
-  with_server("192M", () => memory.check_broken_ties(1e-12), window: 1_000_000)
+  with_server("192M", () => window_memory.check_broken_ties(1e-12), window: 1_000_000)
 }
 
 fn check_emptying() {

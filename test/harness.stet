@@ -1,4 +1,5 @@
-// Starts the built server for the scripts beside this file, and talks to it.
+// Starts the built server for the scripts beside this file, and talks to it. PROGRAM is its path,
+// and PORT is a free port.
 import exec
 import net
 import random

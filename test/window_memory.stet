@@ -1,4 +1,5 @@
-// Checks that the built server stays within its memory limit when scores are tightly clustered.
+// Checks that the built server's window stays within the memory limit, when its scores are tightly
+// clustered or keep moving.
 import random
 import ./fractions
 import ./harness { Client, random_upload, with_server }
@@ -8,6 +9,7 @@ fn main() {
   with_server("128M", () => check_uncovering_blocks("FORGET 1800000", size), window: size)
   with_server("128M", () => check_uncovering_blocks("WINDOW 738000", 738_000), window: size)
   with_server("192M", () => check_broken_ties(1e-9), window: 1_000_000)
+  with_server("64M", check_moving_scores, window: 100_000)
 }
 
 fn float_above(whole: Int, steps: Int) -> F64 { F64.from_bits(F64(whole).bits() + u64(steps)) }
@@ -52,4 +54,22 @@ pub fn check_broken_ties(spread: F64) {
   }
 
   client.expect_reply("WINDOW", "OK 3000000 1000000 1000000")
+}
+
+// Twenty windows' worth of pairs pass through, and no score comes twice.
+fn check_moving_scores() {
+  var client = Client()
+  for start in 0..2_000_000 by 1000 {
+    var line = "ADD"
+    for score in start + 1..=start + 1000 {
+      line.add(" {score} {if score > 1_950_000 { 1 } else { 0 }}")
+    }
+
+    client.expect_reply(line, "OK {start + 1000}")
+  }
+
+  client.expect_listing("OK 2000000 2", [
+    "1900001 1950000 50000 0 0.000000000",
+    "1950001 2000000 50000 50000 1.000000000",
+  ])
 }

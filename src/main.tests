@@ -192,7 +192,7 @@ test "smoothing credits each block in a query's answers, and nowhere else" with 
   })
 }
 
-test "without smoothing, the same pairs give answers of 0 and 1" with scenarios {
+test "without smoothing, blocks of one outcome give answers of 0 and 1" with scenarios {
   with_server(() => {
     _ = send("a", "ADD 0.1 0 0.4 1 0.6 0 0.9 1\nADD 0.1 0 0.2 0 0.9 1 0.5 0\n")
     expect send("a", "QUERY 0.15 0.5 0.9\n") == "OK 8 0.000000000 0.333333333 1.000000000\n"
@@ -208,10 +208,16 @@ test "smoothing follows a window, with the options in either order" with scenari
   })
 }
 
-test "a smoothed answer doesn't fall as the score rises, and BLOCKS shows no pooling"
+test "blocks whose credited means would fall share one answer, and BLOCKS shows no pooling"
     with scenarios {
   with_server("--smooth", () => {
-    _ = send("a", "ADD 1 0 2 1{" 2 0".repeat(9)} 3 1\n")
+    expect send("a", "ADD 1 0 2 1\nADD{" 2 0".repeat(9)}\n") == "OK 2\nOK 11\n"
+    expect send("a", "QUERY 1 2\n") == "OK 11 0.200000000 0.200000000\n"
+    expect send("a", "BLOCKS\n").lines()
+      == ["OK 11 2", "1 1 1 0 0.000000000", "2 2 10 1 0.100000000"]
+
+    // A block that's in order with the others keeps its own credited mean.
+    _ = send("a", "ADD 3 1\n")
     expect send("a", "QUERY 1 2 3\n") == "OK 12 0.200000000 0.200000000 0.666666667\n"
     expect send("a", "BLOCKS\n").lines()
       == ["OK 12 3", "1 1 1 0 0.000000000", "2 2 10 1 0.100000000", "3 3 1 1 1.000000000"]
@@ -219,15 +225,6 @@ test "a smoothed answer doesn't fall as the score rises, and BLOCKS shows no poo
     // Once the credited means are in order, each block has its own again.
     _ = send("a", "ADD{" 1 0".repeat(7)}\n")
     expect send("a", "QUERY 1 2 3\n") == "OK 19 0.100000000 0.166666667 0.666666667\n"
-  })
-}
-
-test "blocks whose credited means would fall share one answer" with scenarios {
-  with_server("--smooth", () => {
-    expect send("a", "ADD 1 0 2 1\nADD{" 2 0".repeat(9)}\n") == "OK 2\nOK 11\n"
-    expect send("a", "QUERY 1 2\n") == "OK 11 0.200000000 0.200000000\n"
-    expect send("a", "BLOCKS\n").lines()
-      == ["OK 11 2", "1 1 1 0 0.000000000", "2 2 10 1 0.100000000"]
   })
 }
 
@@ -391,14 +388,15 @@ test "replies during concurrent uploads fit one order of the requests" with scen
   with_server(() => expect_one_order(model.Server {}, any_step))
 }
 
-test "they do when clients also resize the window and forget" with scenarios {
+test "replies fit one order of the requests when clients also resize the window and forget"
+    with scenarios {
   with_server(
     "--window 4",
     () => expect_one_order(model.Server { window: 4 }, any_step_with_window),
   )
 }
 
-test "they do with smoothing too" with scenarios {
+test "smoothed replies fit one order of concurrent uploads, resizes and forgets" with scenarios {
   with_server("--window 4 --smooth", () => {
     expect_one_order(model.Server { window: 4, is_smooth: true }, any_step_with_window)
   })

@@ -65,7 +65,8 @@ test "at every step, the published means rise and the weights add up" {
   _ = simulate(() => always(is_published_fit_whole, () => run_callers(none)))
 }
 
-test "they do with a window too, and it's never overfull" with Published = Board(4) {
+test "at every step, a window's published means rise, its weights add up and it isn't overfull"
+    with Published = Board(4) {
   _ = simulate(() => always(is_published_fit_whole, () => run_callers(4)))
 }
 
@@ -86,7 +87,8 @@ test "receipts and snapshots fit one order of the calls, though some callers giv
   })
 }
 
-test "they do when the callers also resize and forget" with Published = Board(4) {
+test "receipts and snapshots fit one order of the calls when callers also resize and forget"
+    with Published = Board(4) {
   simulate(() => {
     server = model.Server { window: 4 }
     expect concurrency_check.find_violation(server, run_callers(4), fits) is none

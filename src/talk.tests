@@ -33,7 +33,8 @@ test "an answer doesn't wait for a change that was sent after its question" with
   })
 }
 
-test "nor does the error for a bad question" with scenarios {
+test "the error for a bad question doesn't wait for a change that was sent after it"
+    with scenarios {
   (question, error) = each(
     ("QUERY nan\n", "ERR bad_score\n"),
     ("QUERY\n", "ERR bad_arguments\n"),

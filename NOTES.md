@@ -12,7 +12,7 @@ The *held* pairs are those that were accepted and haven't been forgotten. A *cha
 
 ## Other rules
 - Neighbors with equal means are one block. A block comes apart again when new or forgotten pairs call for it.
-- Changes are taken a line at a time, in order of arrival, whatever their size. So uploads wait while a `WINDOW size` or a `FORGET` drops pairs. That takes at most about as long as uploading the pairs that are kept, plus a second for each million dropped.
+- Changes are taken a line at a time, in order of arrival, whatever their size. A `WINDOW size` or a `FORGET` takes at most about as long as uploading the pairs that are kept, plus a second for each million dropped.
 - A size, or the number after `FORGET`, may have leading zeros, but no sign. `ERR bad_arguments` comes before `ERR no_window`, and that before `ERR too_far`.
 - A server that's short of memory refuses an upload even if its window is full, and would have forgotten as many pairs.
 - A score is read as the nearest 64-bit float, and -0 is the same score as 0. `BLOCKS` prints the fewest significant digits that read back as that float, with an exponent such as `e-7` or `e+21` if it's very small or large.
